@@ -1,0 +1,59 @@
+// One side of a box: a stretch of one parameter's range.
+//
+// Edges and centers are kept as the very floats that the user sees. Scaling them from a unit cube
+// instead could round two points to the same one, or round a point past a bound.
+
+// A side includes its low edge. Its high edge belongs to the next side, unless there isn't one.
+pub type Side {
+  pub readonly low: F64,
+  pub readonly center: F64,
+  pub readonly high: F64,
+  pub readonly includes_high: Bool,
+  pub readonly depth: Size,  // How many times the range was cut in three to get this side.
+} where low <= center and (center < high or (includes_high and center <= high))
+
+pub data Thirds { lower: Side, middle: Side, upper: Side }
+
+pub spec fn Side.has(self, x: F64) -> Bool {
+  @low <= x and (x < @high or (@includes_high and x <= @high))
+}
+
+pub fn Side.whole(low: F64, high: F64) -> Side {
+  require low.is_finite(), high.is_finite(), low <= high
+  claim every x: F64 { result.has(x) == (low <= x <= high) }
+
+  // Halving first keeps the width of a huge range from overflowing.
+  Side { low, center: low + (high / 2.0 - low / 2.0), high, includes_high: true, depth: 0 }
+}
+
+// Cuts the side in three. Returns none if too few floats are left in it for two new centers.
+pub fn Side.thirds(self) -> Thirds? {
+  claim if result is some(thirds) {
+    thirds.divide(self) and identical(thirds.middle.center, @center)
+  }
+
+  below = (@center - @low) / 3.0
+  above = (@high - @center) / 3.0
+  (lower_center, lower_cut) = (@low + below, @center - below)
+  (upper_cut, upper_center) = (@center + above, @high - above)
+  if not (@low <= lower_center < lower_cut <= @center < upper_cut <= upper_center < @high) {
+    return none
+  }
+
+  depth = @depth + 1
+  Thirds {
+    lower: Side { low: @low, center: lower_center, high: lower_cut, includes_high: false, depth },
+    middle: Side { low: lower_cut, center: @center, high: upper_cut, includes_high: false, depth },
+    upper: Side { ..self, low: upper_cut, center: upper_center, depth },
+  }
+}
+
+// Each number in the whole is in exactly one of the thirds, and they have no others.
+pub spec fn Thirds.divide(self, whole: Side) -> Bool {
+  every x: F64 {
+    whole.has(x) == (@lower.has(x) or @middle.has(x) or @upper.has(x))
+      and not (@lower.has(x) and @middle.has(x))
+      and not (@middle.has(x) and @upper.has(x))
+      and not (@lower.has(x) and @upper.has(x))
+  }
+}

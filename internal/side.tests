@@ -1,0 +1,37 @@
+fn Side.marks(self) -> (F64, F64, F64) { (@low, @center, @high) }
+
+test "a side is cut into equal thirds, and only the last keeps the high bound" {
+  thirds = Side.whole(0.0, 18.0).thirds() else panic("there's room")
+  expect thirds.lower.marks() == (0.0, 3.0, 6.0)
+  expect thirds.middle.marks() == (6.0, 9.0, 12.0)
+  expect thirds.upper.marks() == (12.0, 15.0, 18.0)
+  expect thirds.upper.includes_high
+  expect not thirds.lower.includes_high and not thirds.middle.includes_high
+}
+
+test "the widest range doesn't overflow" {
+  side = Side.whole(-F64.max_value(), F64.max_value())
+  expect side.center == 0.0 and side.thirds() is not none
+}
+
+test "a single number can't be cut" {
+  x = each(0.0, 5e-324, -7.5, F64.max_value())
+  expect Side.whole(x, x).center == x and Side.whole(x, x).thirds() is none
+}
+
+test "a range of a few floats has a center" {
+  first = each(0.0, F64.smallest_normal(), 1.0, -1.0).ordered_bits() + u64(each(0..8)) - 4
+  low = F64.from_ordered_bits(first)
+  high = F64.from_ordered_bits(first + u64(each(0..8)))
+  expect low <= Side.whole(low, high).center <= high
+}
+
+test "cutting only stops when a few floats are left" (a: F64, b: F64, turns: [u8; 7]) {
+  if not a.is_finite() or not b.is_finite() { return }
+  var side = Side.whole(min(a, b), max(a, b))
+  while side.thirds() is some(thirds) {
+    side = [thirds.lower, thirds.middle, thirds.upper][turns[side.depth % 7] % 3]
+  }
+
+  expect side.high.ordered_bits() - side.low.ordered_bits() <= 8
+}
