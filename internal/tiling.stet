@@ -22,6 +22,8 @@ pub spec fn Tile.point(self) -> [F64] {
   @sides.map(side => side.center)
 }
 
+pub fn Tile.edges(self) -> List<(F64, F64)> { @sides.map(side => (side.low, side.high)) }
+
 fn Tile.with_side(self, axis: Size, side: Side) -> Tile {
   require axis < @sides.size
   claim identical(result.sides, @sides.with_item_at(axis, side))
@@ -31,8 +33,19 @@ fn Tile.with_side(self, axis: Size, side: Side) -> Tile {
   Tile { sides }
 }
 
+// What was below `low` became the tile `lower_id`, and what was above `high` became the next one.
+type Cut { axis: Size, low: F64, high: F64, lower_id: Size }
+
+// Where a tile came from, and what has been cut from it since, oldest first. Together these make a
+// search tree of the tiles.
+type History { parent: Size?, cuts: List<Cut> = [] }
+
 // A tile's id is its position in `tiles`. It keeps its id and its center when it's split.
-pub type Tiling { pub readonly range: Tile, pub readonly tiles: List<Tile> }
+pub type Tiling {
+  pub readonly range: Tile,
+  pub readonly tiles: List<Tile>,
+  histories: List<History>,
+}
   claim every point: List<F64> {
     @tiles.count(tile => tile.has(point)) == if @range.has(point) { 1 } else { 0 }
   }
@@ -40,7 +53,7 @@ pub type Tiling { pub readonly range: Tile, pub readonly tiles: List<Tile> }
 pub fn Tiling.new(range: Tile) -> Tiling {
   claim identical(result.range, range)
 
-  Tiling { range, tiles: [range] }
+  Tiling { range, tiles: [range], histories: [History { parent: none }] }
 }
 
 // Cuts a tile in three across an axis. It becomes the middle third, and the other two are added.
@@ -52,9 +65,47 @@ pub fn Tiling.split(edit self, id: Size, axis: Size) {
   }
 
   thirds = @tiles[id].sides[axis].thirds() else panic("only a side with room is split")
+  cut = Cut { axis, low: thirds.middle.low, high: thirds.middle.high, lower_id: @tiles.size }
+  @histories[id].cuts.push(cut)
+  @histories.grow_by(2, History { parent: id })
+
   lower = @tiles[id].with_side(axis, thirds.lower)
   upper = @tiles[id].with_side(axis, thirds.upper)
   @tiles[id].sides[axis] = thirds.middle
   @tiles.push(lower)
   @tiles.push(upper)
+}
+
+// Returns the tile that this one was cut from.
+pub fn Tiling.parent(self, id: Size) -> Size? { @histories[id].parent }
+
+// Returns the other tiles that touch this one, if only at a corner.
+pub fn Tiling.neighbors(self, id: Size) -> List<Size> {
+  var found = List<Size>()
+  _ = @any_touching(@tiles[id].edges(), other => {
+    if other != id { found.push(other) }
+    false
+  })
+
+  found
+}
+
+// Whether a tile that touches or overlaps a region passes a test. The region has a low and a high
+// edge for each axis, and has to meet the range.
+pub fn Tiling.any_touching(self, region: [(F64, F64)], matches: fn(Size) -> Bool) -> Bool {
+  var waiting: List<Size> = [0]
+  while waiting.pop() is some(id) {
+    var touches = true
+    for cut in @histories[id].cuts {
+      (low, high) = region[cut.axis]
+      if low <= cut.low { waiting.push(cut.lower_id) }
+      if high >= cut.high { waiting.push(cut.lower_id + 1) }
+      touches = low <= cut.high and high >= cut.low
+      if not touches { break }
+    }
+
+    if touches and matches(id) { return true }
+  }
+
+  false
 }

@@ -1,5 +1,3 @@
-fn Tile.edges(self) -> List<(F64, F64)> { @sides.map(side => (side.low, side.high)) }
-
 test "a split tile keeps its center, and its outer thirds become new tiles" {
   var tiling = Tiling(Tile { sides: [Side.whole(0.0, 6.0), Side.whole(0.0, 18.0)] })
   tiling.split(0, 1)
@@ -8,4 +6,24 @@ test "a split tile keeps its center, and its outer thirds become new tiles" {
     == [[3.0, 9.0], [3.0, 3.0], [3.0, 15.0], [1.0, 15.0], [5.0, 15.0]]
   expect tiling.tiles[0].edges() == [(0.0, 6.0), (6.0, 12.0)]
   expect tiling.tiles[4].edges() == [(4.0, 6.0), (12.0, 18.0)]
+}
+
+fn touch(a: Tile, b: Tile) -> Bool {
+  for axis, side in a.sides {
+    if side.high < b.sides[axis].low or b.sides[axis].high < side.low { return false }
+  }
+
+  true
+}
+
+test "neighbors are those that comparing every pair finds" (splits: List<(u8, u8)>) {
+  sides: List<Side> = [Side.whole(0.0, 1.0), Side.whole(-5.0, 0.1), Side.whole(1e6, 1e9)]
+  var tiling = Tiling(Tile { sides })
+  for (pick, axis) in splits { tiling.split(Int(pick) % tiling.tiles.size, axis % 3) }
+
+  ids = List.filled_by(tiling.tiles.size, id => Size(id))
+  for id, tile in tiling.tiles {
+    expect tiling.neighbors(id).sorted()
+      == ids.filter(other => other != id and touch(tile, tiling.tiles[other]))
+  }
 }
