@@ -1,0 +1,68 @@
+// Chooses the boxes that look best for their size, which the method calls "potentially optimal".
+
+// A box that could be split. Its value is infinite if nothing is known about it.
+pub data Candidate { id: Size, size: F64, value: F64 }
+
+// The candidates of one size.
+type Group { size: F64, members: Heap<Candidate> }
+
+// The groups go from the largest size to the smallest, and none is empty.
+pub type Candidates { groups: List<Group> }
+
+pub fn Candidates.new() -> Candidates { Candidates { groups: [] } }
+
+pub fn Candidates.is_empty(self) -> Bool { @groups.is_empty() }
+
+pub fn Candidates.add(edit self, candidate: Candidate) {
+  at = @groups.partition_point(group => group.size > candidate.size)
+  if at == @groups.size or @groups[at].size != candidate.size {
+    @groups.insert(at, Group { size: candidate.size, members: Heap() })
+  }
+
+  @groups[at].members.push(candidate, is_better)
+}
+
+// Removes and returns the candidates to split next, largest first, and at most one of each size.
+//
+// If the function fell at some slope, a box could hold `value - slope * size`. A box is chosen if
+// there's a slope at which that's the lowest of any box, and reaches the target. A steep enough
+// slope always favors one of the largest, which is why no box waits forever.
+pub fn Candidates.take_promising(edit self, target: F64) -> List<Size> {
+  leaders = @groups.map(group => group.members.peek() else panic("no group is empty"))
+  var chosen = List<Size>()
+  for at in lower_hull(leaders.map(leader => (leader.size, leader.value)), target) {
+    leader = @groups[at].members.pop(is_better) else panic("no group is empty")
+    chosen.push(leader.id)
+  }
+
+  @groups.retain(group => not group.members.is_empty())
+  chosen
+}
+
+fn is_better(a: Candidate, b: Candidate) -> Bool { (a.value, a.id) < (b.value, b.id) }
+
+// A size and a value.
+type Dot = (F64, F64)
+
+// Given dots from the largest size to the smallest, returns the positions of those on the lower
+// convex hull that runs from the first of them down to the target, at size 0.
+fn lower_hull(dots: [Dot], target: F64) -> List<Size> {
+  var hull = List<Size>()
+  for at, dot in dots {
+    if hull.last() is some(last) and dot.1 >= dots[last].1 { continue }
+    trim_hull(edit hull, dots, dot)
+    hull.push(at)
+  }
+
+  trim_hull(edit hull, dots, (0.0, target))
+  hull
+}
+
+// Drops the dots at the end of a hull that would be above it if it went on to `next`.
+fn trim_hull(edit hull: List<Size>, dots: [Dot], next: Dot) {
+  while hull is [.., before, last] and slope(dots[last], next) > slope(dots[before], dots[last]) {
+    _ = hull.pop()
+  }
+}
+
+fn slope(larger: Dot, smaller: Dot) -> F64 { (larger.1 - smaller.1) / (larger.0 - smaller.0) }
