@@ -1,0 +1,17 @@
+test "a failure is never the best, even when there's nothing else" {
+  failures: List<F64?> = [none, F64.nan(), F64.infinity(), -F64.infinity()]
+  var outcomes = Outcomes()
+  id = outcomes.open()
+  outcomes.record(id, failures[each(0..4)])
+  expect outcomes.all == [:failed] and outcomes.best_id is none
+}
+
+test "a tie goes to the earlier request, whichever is answered first" {
+  var outcomes = Outcomes()
+  for _ in 0..3 { _ = outcomes.open() }
+  first = each(1, 2)
+  outcomes.record(first, -4.0)
+  outcomes.record(0, 7.0)
+  outcomes.record(3 - first, -4.0)
+  expect outcomes.best_id == 1 and outcomes.best_value() == -4.0
+}
