@@ -1,9 +1,16 @@
 // What has come of each point that was requested, and which of them is the best.
 
+// The first few points are spread over the range. Later ones crowd into the dips.
+const early_count = 25
+
 pub type Outcome = waiting | failed | value(F64)
 
 // A point's id is its position in `all`, and is also the id of the tile that it's the center of.
-pub type Outcomes { pub readonly all: List<Outcome>, pub readonly best_id: Size? }
+pub type Outcomes {
+  pub readonly all: List<Outcome>,
+  pub readonly best_id: Size?,
+  earliest: List<(Size, F64)> = [],  // The ids and values of the first requests that succeeded.
+}
   claim if @best_id is some(id) { id < @all.size and @all[id] is :value(_) }
   claim every outcome in @all {
     if outcome is :value(value) {
@@ -18,7 +25,10 @@ pub fn Outcomes.value(self, id: Size) -> F64? {
   if @all.get(id) is some(:value(value)) { value } else { none }
 }
 
-pub fn Outcomes.best_value(self) -> F64? { @value(try @best_id) }
+// Returns the median of the first few values, or none if there aren't any.
+pub fn Outcomes.typical_value(self) -> F64? {
+  @earliest.map(((_, value)) => value).sorted().get(@earliest.size / 2)
+}
 
 // Starts waiting for the next point, and returns its id.
 pub fn Outcomes.open(edit self) -> Size {
@@ -35,6 +45,8 @@ pub fn Outcomes.record(edit self, id: Size, answer: F64?) {
     is_best = @beats_best(id, value)
     @all[id] = :value(value)
     if is_best { @best_id = id }
+    @earliest.insert(@earliest.partition_point(((other, _)) => other < id), (id, value))
+    @earliest.truncate(early_count)
   } else {
     @all[id] = :failed
   }

@@ -13,5 +13,13 @@ test "a tie goes to the earlier request, whichever is answered first" {
   outcomes.record(first, -4.0)
   outcomes.record(0, 7.0)
   outcomes.record(3 - first, -4.0)
-  expect outcomes.best_id == 1 and outcomes.best_value() == -4.0
+  expect outcomes.best_id == 1 and outcomes.value(1) == -4.0
+}
+
+test "the typical value comes from the first requests, and not the first answers" {
+  var outcomes = Outcomes()
+  for _ in 0..100 { _ = outcomes.open() }
+  expect outcomes.typical_value() is none
+  for id in reverse 0..100 { outcomes.record(id, -F64(id)) }
+  expect outcomes.typical_value() == -12.0
 }

@@ -24,6 +24,25 @@ pub spec fn Tile.point(self) -> [F64] {
 
 pub fn Tile.edges(self) -> List<(F64, F64)> { @sides.map(side => (side.low, side.high)) }
 
+// Returns the axes across which the tile can still be cut.
+pub fn Tile.divisible_axes(self) -> List<Size> {
+  var axes = List<Size>()
+  for axis, side in @sides {
+    if side.thirds() is not none { axes.push(axis) }
+  }
+
+  axes
+}
+
+// Returns the length of the tile's diagonal when each parameter's range is scaled to 1, or none if
+// it can't be split. Sides that can't be cut are left out, so a fixed parameter changes nothing.
+pub fn Tile.divisible_size(self) -> F64? {
+  // Adding in one order gives tiles of the same shape exactly the same size.
+  depths = @divisible_axes().map(axis => @sides[axis].depth).sorted()
+  least = try depths.first()
+  F64(3).powi(-least) * depths.sum(depth => F64(9).powi(least - depth)).sqrt()
+}
+
 fn Tile.with_side(self, axis: Size, side: Side) -> Tile {
   require axis < @sides.size
   claim identical(result.sides, @sides.with_item_at(axis, side))

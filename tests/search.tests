@@ -1,0 +1,84 @@
+import boxsearch { Bounds, InvalidBounds, Request, Sample, Search }
+import ./functions { Standard, cube, searched }
+
+test "the first batches are the center, then the thirds beside it, then the best third's" {
+  var search = Search(cube(2, 0.0, 6.0))
+  expect search.ask() == [Request { id: 0, point: [3.0, 3.0] }]
+  expect search.ask() == [] and search.best() is none
+  search.tell(0, 5.0)
+  expect search.ask().map(request => request.point) == [[1.0, 3.0], [5.0, 3.0]]
+  search.tell(2, 4.0)
+  search.tell(1, 9.0)
+  expect search.best() == Sample { point: [5.0, 3.0], value: 4.0 }
+  expect search.ask().map(request => request.point) == [[5.0, 1.0], [5.0, 5.0]]
+}
+
+test "bounds that are reversed or aren't finite are refused" {
+  (low, high) = each((2.0, 1.0), (F64.nan(), 1.0), (0.0, F64.infinity()), (-F64.infinity(), 0.0))
+  expect Search(cube(1, 0.0, 1.0) + cube(1, low, high)) fails InvalidBounds { parameter: 1 }
+}
+
+test "an answer that isn't awaited is refused" {
+  var search = searched(cube(1, 0.0, 1.0), 2, _ => 5.0)
+  expect search.tell(1, 0.0) fails :already_answered(1)
+  expect search.tell(2, 0.0) fails :never_requested(2)
+  expect search.best()?.value == 5.0
+}
+
+test "it finds the published minimum of each standard function, whatever is added to it" {
+  function = each(Standard.all)
+  offset = each(0.0, 1e6, -function.lowest)
+  budget = if function is :shubert { 3500 } else { 300 }
+  search = searched(function.bounds(), budget, point => function.at(point) + offset)
+  best = search.best() else panic("nothing failed")
+  expect search.request_count() == budget
+  expect best.value == function.at(best.point) + offset
+  expect (best.value - offset - function.lowest).abs() <= 1e-4 * function.lowest.abs()
+}
+
+test "a narrow deep dip is found far from a wide shallow one" {
+  search = searched(cube(1, 0.0, 1.0), 400, point => {
+    min((point[0] - 0.3).powi(2), 500.0 * (point[0] - 0.93).abs() - 2.0)
+  })
+
+  expect search.best() is some(best) and (best.point[0] - 0.93).abs() < 1e-3
+}
+
+test "neither the size of the batches nor the order of the answers changes the points" {
+  var expected = List<List<F64>>()
+  _ = searched(Standard.camel.bounds(), 400, point => {
+    expected.push(point)
+    Standard.camel.at(point)
+  })
+
+  limit = each(3, 1000)
+  var search = Search(Standard.camel.bounds()), points = List<List<F64>>()
+  while points.size < 400 {
+    batch = search.ask(min(limit, 400 - points.size))
+    expect 1 <= batch.size <= limit
+    points += batch.map(request => request.point)
+    for request in reverse batch { search.tell(request.id, Standard.camel.at(request.point)) }
+  }
+
+  expect points == expected
+}
+
+test "a slow evaluation doesn't hold up the rest" {
+  var search = searched(cube(2, 0.0, 1.0), 9, point => point[0])
+  slow = search.ask(limit: 1)[0]
+  search.run(100, point => point[0])
+  search.tell(slow.id, -1.0)
+  expect search.request_count() == 110
+  expect search.best() == Sample { point: slow.point, value: -1.0 }
+}
+
+test "a fixed parameter changes nothing else" {
+  bounds = Standard.branin.bounds()
+  free = searched(bounds, 200, point => Standard.branin.at(point)).best() else panic("has a best")
+  fixed = searched(cube(1, 7.0, 7.0) + bounds, 200, point => Standard.branin.at(point[1..]))
+  expect fixed.best() == Sample { point: [7.0] + free.point, value: free.value }
+}
+
+test "a range of one point takes one evaluation" {
+  expect searched(cube(each(0, 1, 3), 2.0, 2.0), 10, _ => 1.0).request_count() == 1
+}
