@@ -48,8 +48,18 @@ pub type Search {
   splits_by_axis: List<Size>,
   pace: Pace,
 }
+  claim @outcomes.all.size <= @tiling.tiles.size
 
 pub fn Search.new(bounds: [Bounds]) -> Search fails InvalidBounds {
+  claim succeeds == every range in bounds {
+    range.low.is_finite() and range.high.is_finite() and range.low <= range.high
+  }
+
+  claim if succeeds {
+    result.request_count() == 0
+      and every point: List<F64> { result.covers(point) == is_within(point, bounds) }
+  }
+
   if bounds.find_where(range => not range.is_valid()) is some(parameter) {
     fail InvalidBounds { parameter }
   }
@@ -67,8 +77,18 @@ fn Bounds.is_valid(self) -> Bool { @low.is_finite() and @high.is_finite() and @l
 // Returns the next batch of points to evaluate. Those that don't fit in `limit` come in the next
 // call. There are none if every box is either waiting for its answer or too small to split.
 pub fn Search.ask(edit self, limit: Size? = none) -> List<Request> {
+  claim @continues(old self) and @request_count() == (old self).request_count() + result.size
+  claim every id: Size { identical(@value_of(id), (old self).value_of(id)) }
+  claim every at, request in result {
+    request.id == (old self).request_count() + at
+      and identical(request.point, @point_of(request.id))
+      and @covers(request.point)
+      and every earlier in 0..request.id { @point_of(earlier) != request.point }
+  }
+
   if @request_count() == @tiling.tiles.size { @split_promising() }
 
+  proof tiling.centers_are_distinct(@tiling)
   ready = @tiling.tiles.size - @request_count()
   var batch = List<Request>()
   for _ in 0..min(ready, limit else ready) {
@@ -81,6 +101,21 @@ pub fn Search.ask(edit self, limit: Size? = none) -> List<Request> {
 
 // Answers a request, in any order. If the evaluation failed, pass none, a NaN or an infinity.
 pub fn Search.tell(edit self, id: Size, value: F64?) fails UnexpectedAnswer {
+  claim succeeds == (old self).is_waiting_for(id)
+  claim if fails { identical(self, old self) }
+  claim @continues(old self) and @request_count() == (old self).request_count()
+  claim every other: Size {
+    other == id or identical(@value_of(other), (old self).value_of(other))
+  }
+
+  claim if succeeds {
+    if value is some(number) and number.is_finite() {
+      identical(@value_of(id), value)
+    } else {
+      @value_of(id) is none
+    }
+  }
+
   if id >= @request_count() { fail :never_requested(id) }
   if @outcomes.all[id] is not :waiting { fail :already_answered(id) }
 
@@ -100,7 +135,19 @@ pub fn Search.run(edit self, budget: Size, evaluate: fn([F64]) -> F64?) {
 pub fn Search.request_count(self) -> Size { @outcomes.all.size }
 
 // Returns the lowest point so far, or none if no evaluation has succeeded.
-pub fn Search.best(self) -> Sample? { @sample(try @outcomes.best_id) }
+pub fn Search.best(self) -> Sample? {
+  claim if result is some(best) {
+    any id in 0..@request_count() {
+      identical(best.point, @point_of(id)) and identical(some(best.value), @value_of(id))
+    }
+  }
+
+  claim every id: Size {
+    if @value_of(id) is some(value) { result is some(best) and best.value <= value }
+  }
+
+  @sample(try @outcomes.best_id)
+}
 
 fn Search.sample(self, id: Size) -> Sample {
   value = @outcomes.value(id) else panic("only a point that has a value is reported")
@@ -109,6 +156,8 @@ fn Search.sample(self, id: Size) -> Sample {
 
 // One round of the method. The centers of the tiles that it adds are the next batch.
 fn Search.split_promising(edit self) {
+  claim @continues(old self) and identical(@outcomes, old @outcomes)
+
   for id in replace(edit @unranked, []) {
     size = @tiling.tiles[id].divisible_size() else continue
     @candidates.add(Candidate { id, size, value: @outcomes.value(id) else F64.infinity() })
@@ -127,4 +176,30 @@ fn Search.split_promising(edit self) {
 fn Search.axis_to_split(self, tile: Tile) -> Size {
   tile.divisible_axes().min_by(axis => (tile.sides[axis].depth, @splits_by_axis[axis]))
     else panic("a candidate has a side that can be cut")
+}
+
+// The claims above are written in these terms.
+
+pub spec fn is_within(point: [F64], bounds: [Bounds]) -> Bool {
+  point.size == bounds.size
+    and every axis in 0..bounds.size { bounds[axis].low <= point[axis] <= bounds[axis].high }
+}
+
+// Whether a point is in the range that's being searched.
+pub spec fn Search.covers(self, point: [F64]) -> Bool { @tiling.range.has(point) }
+
+pub spec fn Search.point_of(self, id: Int) -> [F64] {
+  if 0 <= id < @tiling.tiles.size { @tiling.tiles[id].point() } else { [] }
+}
+
+pub spec fn Search.value_of(self, id: Int) -> F64? {
+  if @outcomes.all.get(id) is some(:value(value)) { value } else { none }
+}
+
+pub spec fn Search.is_waiting_for(self, id: Int) -> Bool { @outcomes.all.get(id) is some(:waiting) }
+
+// Whether the search has the range that it had earlier, and the same points under the same ids.
+pub spec fn Search.continues(self, earlier: Search) -> Bool {
+  identical(@tiling.range, earlier.tiling.range)
+    and every id in 0..earlier.request_count() { identical(@point_of(id), earlier.point_of(id)) }
 }

@@ -128,3 +128,11 @@ pub fn Tiling.any_touching(self, region: [(F64, F64)], matches: fn(Size) -> Bool
 
   false
 }
+
+// A center is in its own tile, so it's in the range and in no other tile.
+pub proof fn centers_are_distinct(tiling: Tiling) {
+  claim every tile in tiling.tiles { tiling.range.has(tile.point()) }
+  claim every later in 0..tiling.tiles.size {
+    every earlier in 0..later { tiling.tiles[earlier].point() != tiling.tiles[later].point() }
+  }
+}

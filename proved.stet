@@ -1,0 +1,65 @@
+// Laws about whole searches, whatever calls they're made of. Users can't import this file.
+
+import ./boxsearch { Bounds, Sample, Search, is_within }
+
+pub type Call = ask(Size?) | tell(Size, F64?)
+
+// What a caller would have written down: each point that it was given, and each finite value that
+// the search accepted, with its request's id.
+pub data Diary { points: List<List<F64>>, successes: List<(Size, F64)>, best: Sample? }
+
+pub fn make_calls(bounds: [Bounds], calls: [Call]) -> Diary {
+  // No point is requested outside the bounds, or twice.
+  claim if succeeds {
+    every point in result.points { is_within(point, bounds) }
+  }
+
+  claim if succeeds {
+    every later in 0..result.points.size {
+      every earlier in 0..later { result.points[earlier] != result.points[later] }
+    }
+  }
+
+  // The best point is one whose evaluation succeeded, and no success was lower.
+  claim if succeeds and result.best is some(best) {
+    any success in result.successes {
+      result.points.get(success.0) is some(point)
+        and identical(best.point, point)
+        and identical(best.value, success.1)
+    }
+  }
+
+  claim if succeeds {
+    every success in result.successes { result.best is some(best) and best.value <= success.1 }
+  }
+
+  var search = Search(bounds), points = List<List<F64>>(), successes = List<(Size, F64)>()
+  spec start = search
+  for call in calls {
+    invariant search.continues(start) and points.size == search.request_count()
+    invariant every id, point in points {
+      identical(point, search.point_of(id)) and is_within(point, bounds)
+    }
+
+    invariant every later in 0..points.size {
+      every earlier in 0..later { points[earlier] != points[later] }
+    }
+
+    invariant every success in successes { identical(search.value_of(success.0), some(success.1)) }
+    invariant every id: Size {
+      if search.value_of(id) is not none {
+        any success in successes { success.0 == id }
+      }
+    }
+
+    match call {
+      :ask(limit) => points += search.ask(limit).map(request => request.point)
+      :tell(id, answer) => {
+        search.tell(id, answer) catch _ { continue }
+        if answer is some(value) and value.is_finite() { successes.push((id, value)) }
+      }
+    }
+  }
+
+  Diary { points, successes, best: search.best() }
+}
