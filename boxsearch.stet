@@ -20,6 +20,13 @@ pub data Request { id: Size, point: List<F64> }
 // A point, and the value that the function had there.
 pub data Sample { point: List<F64>, value: F64 }
 
+// One side of a box. Its high edge belongs to the next box, unless it's the end of the range.
+pub data Span { low: F64, high: F64, includes_high: Bool }
+
+// A box, with a span for each parameter. It has no value until its center has been evaluated with
+// success.
+pub data Region { spans: List<Span>, center: List<F64>, value: F64? }
+
 // The bounds at this position are in the wrong order, or aren't finite.
 pub data InvalidBounds { parameter: Size }
 
@@ -149,6 +156,29 @@ pub fn Search.best(self) -> Sample? {
   @sample(try @outcomes.best_id)
 }
 
+// Returns the boxes that the range is divided into. A request's id is its box's position.
+pub fn Search.boxes(self) -> List<Region> {
+  claim every point: List<F64> {
+    result.count(box => box.has(point)) == if @covers(point) { 1 } else { 0 }
+  }
+
+  List.filled_by(@tiling.tiles.size, id => @region(id))
+}
+
+fn Search.region(self, id: Size) -> Region {
+  require id < @tiling.tiles.size
+  claim every point: List<F64> { result.has(point) == @tiling.tiles[id].has(point) }
+
+  tile = @tiling.tiles[id]
+  spans = tile.sides.map(side => Span {
+    low: side.low,
+    high: side.high,
+    includes_high: side.includes_high,
+  })
+
+  Region { spans, center: tile.center(), value: @outcomes.value(id) }
+}
+
 fn Search.sample(self, id: Size) -> Sample {
   value = @outcomes.value(id) else panic("only a point that has a value is reported")
   Sample { point: @tiling.tiles[id].center(), value }
@@ -183,6 +213,14 @@ fn Search.axis_to_split(self, tile: Tile) -> Size {
 pub spec fn is_within(point: [F64], bounds: [Bounds]) -> Bool {
   point.size == bounds.size
     and every axis in 0..bounds.size { bounds[axis].low <= point[axis] <= bounds[axis].high }
+}
+
+pub spec fn Region.has(self, point: [F64]) -> Bool {
+  point.size == @spans.size and every axis in 0..@spans.size { @spans[axis].has(point[axis]) }
+}
+
+pub spec fn Span.has(self, x: F64) -> Bool {
+  if @includes_high { @low <= x <= @high } else { @low <= x < @high }
 }
 
 // Whether a point is in the range that's being searched.
