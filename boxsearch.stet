@@ -190,7 +190,7 @@ fn Search.split_promising(edit self) {
 
   for id in replace(edit @unranked, []) {
     size = @tiling.tiles[id].divisible_size() else continue
-    @candidates.add(Candidate { id, size, value: @outcomes.value(id) else F64.infinity() })
+    @candidates.add(Candidate { id, size, value: @outcomes.value(id) else @stand_in(id) })
   }
 
   target = @pace.next_target(@outcomes)
@@ -200,6 +200,12 @@ fn Search.split_promising(edit self) {
     @splits_by_axis[axis] += 1
     @unranked.push(id)
   }
+}
+
+// A tile whose evaluation failed competes with the lowest value next to it, since the best point is
+// often at the edge of where a model works. With no such value it waits until it's the largest.
+fn Search.stand_in(self, id: Size) -> F64 {
+  @tiling.neighbors(id).filter_map(other => @outcomes.value(other)).min() else F64.infinity()
 }
 
 // Picks the longest side. A tie goes to the parameter that the whole search has split least.
