@@ -6,6 +6,7 @@
 pub module
 
 import ./internal/candidates { Candidate, Candidates }
+import ./internal/dips
 import ./internal/outcomes { Outcomes }
 import ./internal/pace { Pace }
 import ./internal/side { Side }
@@ -13,6 +14,9 @@ import ./internal/tiling { Tile, Tiling }
 
 // One parameter's range, with both ends included. Equal ends hold the parameter fixed.
 pub data Bounds { low: F64, high: F64 }
+
+// A fraction of each parameter's range.
+pub type Fraction = F64 where 0.0 <= it <= 1.0
 
 // A point to evaluate, with a number for each parameter. Ids count up from 0.
 pub data Request { id: Size, point: List<F64> }
@@ -154,6 +158,13 @@ pub fn Search.best(self) -> Sample? {
   }
 
   @sample(try @outcomes.best_id)
+}
+
+// Returns the lowest point found in each distinct dip, from the best point upward. A point only
+// counts if no box next to it is lower, and no better point is within `separation` of it in every
+// parameter. The search spends little on poor dips, so their points are rough.
+pub fn Search.dips(self, separation: Fraction = 0.05) -> List<Sample> {
+  dips.find(@tiling, @outcomes, separation).map(id => @sample(id))
 }
 
 // Returns the boxes that the range is divided into. A request's id is its box's position.

@@ -1,0 +1,83 @@
+// Picks out the distinct dips among the points that have been evaluated.
+
+import ./outcomes { Outcomes }
+import ./tiling { Tile, Tiling }
+
+// Returns the id of the point at the bottom of each dip, lowest first. No tile that touches a
+// bottom's tile is lower, and no better point is within `separation` of it.
+//
+// Both tests are needed. A large tile on a slope has no point near it, and a small one in a narrow
+// valley may only touch tiles whose centers are up the valley's walls.
+pub fn find(tiling: Tiling, outcomes: Outcomes, separation: F64) -> List<Size> {
+  var bottoms = List<(F64, Size)>(), is_visited = List.filled(outcomes.all.size, false)
+  for id, outcome in outcomes.all {
+    :value(value) = outcome else continue
+    if is_visited[id] or has_lower_neighbor(tiling, outcomes, id, value) { continue }
+
+    // Level ground is one dip at most, and none if it leads down anywhere.
+    level = visit_level(tiling, outcomes, id, edit is_visited)
+    if level.any(other => has_lower_neighbor(tiling, outcomes, other, value)) { continue }
+    if not has_better_nearby(tiling, outcomes, id, value, separation) { bottoms.push((value, id)) }
+  }
+
+  bottoms.sorted().map(((_, id)) => id)
+}
+
+fn has_lower_neighbor(tiling: Tiling, outcomes: Outcomes, id: Size, value: F64) -> Bool {
+  tiling.any_touching(tiling.tiles[id].edges(), other => {
+    outcomes.value(other) is some(beside) and beside < value
+  })
+}
+
+// Marks and returns the tiles that can be reached from one without a change in value.
+fn visit_level(
+  tiling: Tiling,
+  outcomes: Outcomes,
+  start: Size,
+  edit is_visited: [Bool],
+) -> List<Size> {
+  var level = List<Size>()
+  var waiting: List<Size> = [start]
+  is_visited[start] = true
+  while waiting.pop() is some(id) {
+    level.push(id)
+    for other in tiling.neighbors(id) {
+      if outcomes.value(other) == outcomes.value(start) and not is_visited[other] {
+        is_visited[other] = true
+        waiting.push(other)
+      }
+    }
+  }
+
+  level
+}
+
+// As with the best point, a tie goes to the earlier request.
+fn has_better_nearby(
+  tiling: Tiling,
+  outcomes: Outcomes,
+  id: Size,
+  value: F64,
+  separation: F64,
+) -> Bool {
+  nearby = List.filled_by(tiling.range.sides.size, axis => {
+    whole = tiling.range.sides[axis]
+    reach = separation * whole.high - separation * whole.low  // The width itself could overflow.
+    center = tiling.tiles[id].sides[axis].center
+    (center - reach, center + reach)
+  })
+
+  tiling.any_touching(nearby, other => {
+    outcomes.value(other) is some(rival)
+      and (rival, other) < (value, id)
+      and is_centered_in(tiling.tiles[other], nearby)
+  })
+}
+
+fn is_centered_in(tile: Tile, region: [(F64, F64)]) -> Bool {
+  for axis, (low, high) in region {
+    if not (low <= tile.sides[axis].center <= high) { return false }
+  }
+
+  true
+}

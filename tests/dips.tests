@@ -1,0 +1,104 @@
+import boxsearch { Region, Sample }
+import math { pi }
+import ./functions { Standard, cube, distance, searched, shekel5_wells }
+
+test "Branin's three equal dips are each reported once" {
+  dips =
+    searched(Standard.branin.bounds(), each(300, 2000), point => Standard.branin.at(point)).dips()
+  expect dips.size == 3
+  for bottom in [[-pi, 12.275], [pi, 2.275], [3.0 * pi, 2.475]] {
+    expect dips.any(dip => distance(dip.point, bottom) < 0.1)
+  }
+}
+
+test "Shekel's five wells are each reported once, deepest first" {
+  search = searched(Standard.shekel5.bounds(), 20_000, point => Standard.shekel5.at(point))
+  dips = search.dips()
+  expect dips.size == 5 and search.best() == dips[0] and dips.map(dip => dip.value).is_sorted()
+  for (center, _) in shekel5_wells { expect dips.any(dip => distance(dip.point, center) < 1.0) }
+}
+
+test "a smaller separation tells close dips apart" {
+  search = searched(cube(1, 0.0, 100.0), 1000, point => {
+    min((point[0] - 40.0).abs(), (point[0] - 43.0).abs() + 0.5)
+  })
+
+  expect search.dips().map(dip => dip.point[0].round()) == [40.0]
+  expect search.dips(separation: 0.01).map(dip => dip.point[0].round()) == [40.0, 43.0]
+}
+
+test "level ground is one dip, and a terrace is none" {
+  expect searched(cube(2, 0.0, 5.0), 500, _ => 1.0).dips(0.0).size == 1
+  stairs = searched(cube(2, 0.0, 5.0), 500, point => point[0].floor())
+  expect stairs.dips(0.0).map(dip => dip.value) == [0.0]
+}
+
+test "there are no dips until an evaluation succeeds" {
+  expect searched(cube(2, 0.0, 1.0), each(0, 50), _ => none).dips() == []
+}
+
+test "dips are told apart in the widest range" {
+  search = searched(cube(1, -F64.max_value(), F64.max_value()), 200, point => -point[0].abs())
+  expect search.dips().size == 2 and search.dips(1.0).size == 1
+}
+
+fn touch(a: Region, b: Region) -> Bool {
+  [0, 1].all(
+    axis => a.spans[axis].low <= b.spans[axis].high and b.spans[axis].low <= a.spans[axis].high
+  )
+}
+
+// The boxes that water could run to from this one.
+fn downhill_from(boxes: [Region], start: Size) -> List<Size> {
+  var reached: List<Size> = [start], done = 0
+  while done < reached.size {
+    here = boxes[reached[done]]
+    for id, box in boxes {
+      if box.value is some(next)
+          and here.value is some(value)
+          and next <= value
+          and touch(here, box) {
+        reached.push_unique(id)
+      }
+    }
+
+    done += 1
+  }
+
+  reached
+}
+
+fn plain_dips(boxes: [Region], reach: F64) -> List<Sample> {
+  var dips = List<Sample>()
+  for id, box in boxes {
+    value = box.value else continue
+    downhill = downhill_from(boxes, id)
+    var is_beaten = false
+    for other_id, other in boxes {
+      rival = other.value else continue
+      is_near = [0, 1].all(axis => (box.center[axis] - other.center[axis]).abs() <= reach)
+      if (rival, other_id) < (value, id) and (is_near or downhill.has(other_id)) {
+        is_beaten = true
+      }
+    }
+
+    if not is_beaten { dips.push(Sample { point: box.center, value }) }
+  }
+
+  dips.sorted_by(dip => dip.value)
+}
+
+type Height = Int where 0 <= it <= 4
+
+test "the dips are those that a plain search of the boxes finds" (heights: [Height?; 60]) {
+  var calls = 0
+  search = searched(cube(2, 0.0, 10.0), heights.size, _ => {
+    calls += 1
+    heights[calls - 1].map(height => F64(height))
+  })
+
+  for separation in [0.0, 0.2] {
+    expect search.dips(separation) == plain_dips(search.boxes(), 10.0 * separation)
+    expect search.dips(separation).first() == search.best()
+  }
+}
