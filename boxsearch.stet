@@ -10,6 +10,7 @@ import ./internal/dips
 import ./internal/outcomes { Outcomes }
 import ./internal/pace { Pace }
 import ./internal/side { Side }
+import ./internal/steepness
 import ./internal/tiling { Tile, Tiling }
 
 // One parameter's range, with both ends included. Equal ends hold the parameter fixed.
@@ -17,6 +18,10 @@ pub data Bounds { low: F64, high: F64 }
 
 // A fraction of each parameter's range.
 pub type Fraction = F64 where 0.0 <= it <= 1.0
+
+// The most that the value can change per unit of straight-line distance, in the parameters' own
+// units. It can't be negative.
+pub type Steepness = steepness.Steepness
 
 // A point to evaluate, with a number for each parameter. Ids count up from 0.
 pub data Request { id: Size, point: List<F64> }
@@ -50,6 +55,9 @@ UnexpectedAnswer is Shown {
     }
   }
 }
+
+// Two points, `from` and `to`, and the `slope` between them, which is over the limit on steepness.
+pub type TooSteep = steepness.TooSteep
 
 pub type Search {
   tiling: Tiling,
@@ -165,6 +173,14 @@ pub fn Search.best(self) -> Sample? {
 // parameter. The search spends little on poor dips, so their points are rough.
 pub fn Search.dips(self, separation: Fraction = 0.05) -> List<Sample> {
   dips.find(@tiling, @outcomes, separation).map(id => @sample(id))
+}
+
+// Returns a value that the function can't go below anywhere within the bounds, if it's never
+// steeper than `limit`. That's none until an evaluation succeeds. It fails if it notices values
+// that disprove the limit, but no number of samples can confirm one.
+pub fn Search.lower_bound(self, limit: Steepness) -> F64? fails TooSteep {
+  steepness.check(@tiling, @outcomes, limit)
+  steepness.lower_bound(@tiling, @outcomes, limit)
 }
 
 // Returns the boxes that the range is divided into. A request's id is its box's position.
