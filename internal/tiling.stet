@@ -75,7 +75,8 @@ pub fn Tiling.new(range: Tile) -> Tiling {
   Tiling { range, tiles: [range], histories: [History { parent: none }] }
 }
 
-// Cuts a tile in three across an axis. It becomes the middle third, and the other two are added.
+// Cuts a tile in three across one of its divisible axes. It becomes the middle third, and the other
+// two are added.
 pub fn Tiling.split(edit self, id: Size, axis: Size) {
   require id < @tiles.size, axis < @tiles[id].sides.size
   claim identical(@range, old @range) and @tiles.size == old @tiles.size + 2

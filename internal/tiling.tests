@@ -19,7 +19,10 @@ fn touch(a: Tile, b: Tile) -> Bool {
 test "neighbors are those that comparing every pair finds" (splits: List<(u8, u8)>) {
   sides: List<Side> = [Side.whole(0.0, 1.0), Side.whole(-5.0, 0.1), Side.whole(1e6, 1e9)]
   var tiling = Tiling(Tile { sides })
-  for (pick, axis) in splits { tiling.split(Int(pick) % tiling.tiles.size, axis % 3) }
+  for (pick, axis) in splits {
+    id = Int(pick) % tiling.tiles.size
+    if tiling.tiles[id].divisible_axes().has(axis % 3) { tiling.split(id, axis % 3) }
+  }
 
   ids = List.filled_by(tiling.tiles.size, id => Size(id))
   for id, tile in tiling.tiles {

@@ -47,6 +47,19 @@ test "a range of a few floats runs out of points instead of repeating them" {
   expect_rules(search, bounds, points)
 }
 
+test "the search goes on after its best box gets too small to split" {
+  var points = List<List<F64>>()
+  bottom = each(0.5, 1.0)
+  search = searched(cube(1, 0.0, 1.0), 4000, point => {
+    points.push(point)
+    (point[0] - bottom).abs()
+  })
+
+  expect points.size == 4000
+  expect search.boxes().any(box => box.spans[0].high - box.spans[0].low < 1e-15)
+  expect_rules(search, cube(1, 0.0, 1.0), points)
+}
+
 table Number    | value: F64 {
   least         | -F64.max_value()
   minus_one     | -1.0
