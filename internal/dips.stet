@@ -17,7 +17,13 @@ pub fn find(tiling: Tiling, outcomes: Outcomes, separation: F64) -> List<Size> {
     // Level ground is one dip at most, and none if it leads down anywhere.
     level = visit_level(tiling, outcomes, id, edit is_visited)
     if level.any(other => has_lower_neighbor(tiling, outcomes, other, value)) { continue }
-    if not has_better_nearby(tiling, outcomes, id, value, separation) { bottoms.push((value, id)) }
+
+    // A better point is usually very close, and looking there first avoids a crowded dip's others.
+    is_beaten = [1e-6, 1e-4, 1e-2, 1.0].any(scale => {
+      has_better_nearby(tiling, outcomes, id, value, scale * separation)
+    })
+
+    if not is_beaten { bottoms.push((value, id)) }
   }
 
   bottoms.sorted().map(((_, id)) => id)

@@ -41,16 +41,18 @@ pub fn lower_bound(tiling: Tiling, outcomes: Outcomes, limit: Steepness) -> F64?
   best_id = try outcomes.best_id
   var lowest = F64.infinity()
   for id in 0..tiling.tiles.size {
-    var floor = max(
-      floor_from(tiling, outcomes, id, id, limit),
-      floor_from(tiling, outcomes, best_id, id, limit),
-    )
+    var floor = -F64.infinity()
+    for witness in [Size(id), best_id] {
+      floor = max(floor, floor_from(tiling, outcomes, witness, id, limit))
+    }
 
-    // A tile with no value may still hold the minimum, so it relies on the values around it.
+    // A tile with no value may still hold the minimum, so it relies on the values around it. There
+    // can be thousands, so this stops once one shows that the tile doesn't decide the answer.
     if floor < lowest and outcomes.value(id) is none {
-      for witness in tiling.neighbors(id) + ancestors(tiling, id) {
+      _ = any_around(tiling, id, witness => {
         floor = max(floor, floor_from(tiling, outcomes, witness, id, limit))
-      }
+        floor >= lowest
+      })
     }
 
     lowest = min(lowest, floor)
@@ -74,10 +76,15 @@ fn floor_from(
   (value - drop).nextafter(-F64.infinity())
 }
 
-fn ancestors(tiling: Tiling, id: Size) -> List<Size> {
-  var found = List<Size>()
-  while tiling.parent(found.last() else id) is some(parent) { found.push(parent) }
-  found
+// Whether one of a tile's ancestors, or a tile that touches it, passes a test.
+fn any_around(tiling: Tiling, id: Size, matches: fn(Size) -> Bool) -> Bool {
+  var child = id
+  while tiling.parent(child) is some(parent) {
+    if matches(parent) { return true }
+    child = parent
+  }
+
+  tiling.any_touching(tiling.tiles[id].edges(), matches)
 }
 
 fn between_centers(a: Tile, b: Tile) -> F64 {

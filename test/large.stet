@@ -1,0 +1,33 @@
+// Runs long searches in which a third of the evaluations fail, which is the slowest case for the
+// dips and the lower bound.
+
+import math { tau }
+
+import boxsearch { Bounds, Search }
+
+// Rastrigin's function has a dip near each point whose numbers are whole. Its minimum is 0.
+fn rastrigin(point: [F64]) -> F64 { point.sum(x => x * x + 10.0 - 10.0 * (tau * x).cos()) }
+
+fn checked_search(parameter_count: Size, budget: Size) -> Search {
+  var search = Search(List.filled(parameter_count, Bounds { low: -4.4, high: 5.4 }))
+  var seen = Set<List<u64>>()
+  search.run(budget, point => {
+    seen.add(point.map(x => x.bits()))
+    if seen.size % 3 == 0 { none } else { rastrigin(point) }
+  })
+
+  if seen.size != budget { panic("only {seen.size} different points were requested") }
+  if search.dips().first() != search.best() { panic("the first dip isn't the best point") }
+
+  bound = search.lower_bound(74.0 * F64(parameter_count).sqrt()) else panic("there's no bound")
+  if not (bound <= 0.0) { panic("the bound {bound} is over the minimum") }
+  search
+}
+
+fn main() {
+  dips = checked_search(2, 1_000_000).dips()
+  if dips.size != 100 { panic("found {dips.size} dips, and there are 100") }
+  if dips[0].value > 1e-9 { panic("the best value is only {dips[0].value}") }
+
+  _ = checked_search(10, 20_000)
+}
