@@ -98,6 +98,12 @@ fn Bounds.is_valid(self) -> Bool { @low.is_finite() and @high.is_finite() and @l
 pub fn Search.ask(edit self, limit: Size? = none) -> List<Request> {
   claim @continues(old self) and @request_count() == (old self).request_count() + result.size
   claim every id: Size { identical(@value_of(id), (old self).value_of(id)) }
+  claim every id: Size {
+    @is_waiting_for(id)
+      == ((old self).is_waiting_for(id) or (old self).request_count() <= id < @request_count())
+  }
+
+  claim if limit is some(most) { result.size <= most }
   claim every at, request in result {
     request.id == (old self).request_count() + at
       and identical(request.point, @point_of(request.id))
@@ -122,6 +128,10 @@ pub fn Search.ask(edit self, limit: Size? = none) -> List<Request> {
 pub fn Search.tell(edit self, id: Size, value: F64?) fails UnexpectedAnswer {
   claim succeeds == (old self).is_waiting_for(id)
   claim if fails { identical(self, old self) }
+  claim every other: Size {
+    @is_waiting_for(other) == (other != id and (old self).is_waiting_for(other))
+  }
+
   claim @continues(old self) and @request_count() == (old self).request_count()
   claim every other: Size {
     other == id or identical(@value_of(other), (old self).value_of(other))

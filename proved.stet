@@ -1,14 +1,26 @@
 // Laws about whole searches, whatever calls they're made of. Users can't import this file.
 
-import ./boxsearch { Bounds, Sample, Search, is_within }
+import ./boxsearch { Bounds, Region, Sample, Search, is_within }
 
 pub type Call = ask(Size?) | tell(Size, F64?)
 
 // What a caller would have written down: each point that it was given, and each finite value that
 // the search accepted, with its request's id.
-pub data Diary { points: List<List<F64>>, successes: List<(Size, F64)>, best: Sample? }
+pub data Diary {
+  points: List<List<F64>>,
+  successes: List<(Size, F64)>,
+  best: Sample?,
+  boxes: List<Region>,
+}
 
 pub fn make_calls(bounds: [Bounds], calls: [Call]) -> Diary {
+  // Each point within the bounds is in exactly one box, and no other point is in any.
+  claim if succeeds {
+    every point: List<F64> {
+      result.boxes.count(box => box.has(point)) == if is_within(point, bounds) { 1 } else { 0 }
+    }
+  }
+
   // No point is requested outside the bounds, or twice.
   claim if succeeds {
     every point in result.points { is_within(point, bounds) }
@@ -61,5 +73,5 @@ pub fn make_calls(bounds: [Bounds], calls: [Call]) -> Diary {
     }
   }
 
-  Diary { points, successes, best: search.best() }
+  Diary { points, successes, best: search.best(), boxes: search.boxes() }
 }
