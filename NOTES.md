@@ -1,15 +1,32 @@
 # Notes
 
 ## Open questions about the spec
-- The dividing rectangles method has two published forms. This is Jones's revision of 2001, which
-  cuts a box along one of its longest sides at a time. The original of 1993 cuts along all of them.
-- The spec doesn't say when two dips are distinct, or how steepness is measured.
+- **Which form of the method?** This is Jones's revision of 2001, which cuts a box along one of its
+  longest sides at a time, and takes one box of each size in a round. The original of 1993 cuts
+  along all of them and takes all ties, so its batches are larger.
+- **When are two dips distinct?** We only use the points that the search asked for anyway (README.md
+  has the rule). Telling a narrow valley from a row of dips would take extra evaluations.
+- **How is steepness measured?** As one number, per unit of straight-line distance in the user's own
+  units. A limit for each parameter would give a tighter bound when their scales differ widely.
+- **Is minus infinity a value?** We count it as a failed evaluation.
 
 ## Rules that must always hold
 1. The boxes cover my whole range and nothing else, and no two of them overlap.
 2. I'm never asked for the same point twice.
 3. I'm never asked for a point outside my bounds.
 4. The best point is the lowest that I reported, and never one whose evaluation failed.
-5. No region is given up on: every box gets split sooner or later, even if its evaluation failed.
+5. No region is given up on: every box that I've answered for gets split sooner or later, even if
+   its evaluation failed, until too few floats are left in it.
 6. If my limit on steepness is right, the function never goes below the lower bound.
-7. One dip isn't reported as two.
+7. A point isn't reported as a dip if the boxes lead downhill from it, or a better point is close.
+
+## Other rules
+- The same bounds and values give the same points. As long as each batch is answered before the next
+  is asked for, neither the batches' limits nor the order of the answers changes them.
+- Of two points with the same value, the one that was requested first is the better.
+- A box's size is measured with each parameter's range scaled to 1.
+- A failed box competes with the lowest value among the boxes that touched it when it was answered
+  or last split. If there was none, it waits until it's among the largest.
+- The search takes turns between polishing the best dip and exploring, in place of the method's
+  fixed epsilon, so the best value's last digits improve in bursts.
+- The search never stops by itself while a box can be split. The caller sets the budget.

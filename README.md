@@ -1,3 +1,82 @@
 # boxsearch
-Looks for the lowest value of a bumpy black-box function by dividing its range into ever smaller
-boxes, with no randomness or derivatives.
+Looks for the lowest value of a bumpy black-box function, such as a calibration's error, with no
+randomness or derivatives. It divides the range into ever smaller boxes, and splits those that look
+best for their size, so large unexplored regions keep getting attention. This is the dividing
+rectangles method (DIRECT), which suits a few parameters: up to six or so.
+
+Add it to your project with `stet add DIR local/boxsearch`, where DIR is this folder.
+
+```stet
+import local/boxsearch { Bounds, Search }
+
+// Returns none where the model fails.
+fn error(x: F64, y: F64) -> F64? {
+  if x + y > 3.0 { return none }
+  (3.0 * x).sin() + (3.0 * y).cos() + 0.1 * (x * x + y * y)
+}
+
+fn main() {
+  var search = Search([Bounds { low: -2.0, high: 2.0 }, Bounds { low: 0.0, high: 2.0 }])
+  while search.request_count() < 500 {
+    batch = search.ask(limit: 500 - search.request_count())
+    if batch.is_empty() { break }
+    for request in batch { search.tell(request.id, error(request.point[0], request.point[1])) }
+  }
+
+  for dip in search.dips() {
+    Console.print("{dip.value.to_fixed(3)} at {dip.point.map(x => x.round_to(2))}")
+  }
+
+  if search.lower_bound(5.0) is some(bound) { Console.print("never below {bound.to_fixed(3)}") }
+}
+```
+```text
+-1.866 at [-0.51, 1.02]
+-1.635 at [1.48, 1]
+never below -3.744
+```
+demo/main.stet fits a model to measurements in the same way.
+
+| Call | What it does |
+|-|-|
+| `Search(bounds)` | Starts a search. It fails if a parameter's bounds are reversed or aren't finite. Equal bounds hold a parameter fixed. |
+| `ask(limit)` | Returns the next batch of requests. The limit is optional. The batch is empty if every box is waiting for its answer or too small to split. |
+| `tell(id, value)` | Answers a request, once and in any order. None, a NaN or an infinity means that the evaluation failed. Answer every request, since its box isn't split until you do. |
+| `run(budget, point => …)` | Asks and tells for you, one point at a time. Call it again to go on. |
+| `request_count()` | Says how many points have been requested. |
+| `best()` | Returns the lowest point and its value, or none if nothing has succeeded. |
+| `dips(separation)` | Returns the lowest point of each dip, starting with the best. |
+| `lower_bound(limit)` | Returns a value that the function can't go below, if it's never steeper than the limit. |
+| `boxes()` | Returns the boxes, to plot or inspect. |
+
+**Dips** are judged from the points so far. A point counts if no box that touches its own is lower,
+and no better point is within `separation` of it in every parameter. That's a fraction of each
+range, 0.05 by default. Poor dips are only roughly located, and a long narrow valley can show as
+several until it's well sampled, so treat them as starting points for a downhill search.
+
+**The limit on steepness** is the most that the value changes per unit of straight-line distance, in
+your parameters' own units. It has to hold across places where evaluations fail, too. The call fails
+with `TooSteep` if it notices values that disprove the limit, but a wrong limit can go unnoticed.
+The bound tightens slowly, and stays loose if a wide region fails.
+
+## What's proved
+These hold for any bounds and any sequence of `ask` and `tell`, in the very floats that you see
+(proved.stet):
+- Every point within the bounds is in exactly one box, and no box reaches outside them.
+- No point is requested twice, or outside the bounds.
+- The best point is one that you gave a finite value for, and you gave none lower. There is one as
+  soon as any evaluation succeeds.
+- Each request accepts exactly one answer, and a refused answer changes nothing.
+
+## What's only tested
+- That calls return without a panic, and that `ask` keeps finding points, even for extreme ranges
+  and values. The proofs cover the calls that return.
+- That the boxes chosen are those that the method defines, and that a failed box is split in the
+  end.
+- That the search finds the minimum. On Branin, six-hump camel, Goldstein-Price, Hartman 3 and 6 and
+  Shekel 5 it's within 0.01% in 300 evaluations, and on Shubert in 3,500. That's on their usual
+  ranges. A narrow dip in an unlucky place can take hundreds of times as many, or more.
+- The dips, against a plain version and known functions, and the lower bound, against functions
+  whose minimum is known.
+
+The package's own work on a million points in two parameters takes a few seconds and under 300 MB.
