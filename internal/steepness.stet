@@ -70,9 +70,12 @@ fn floor_from(
   limit: Steepness,
 ) -> F64 {
   value = outcomes.value(witness) else return -F64.infinity()
-  if limit == 0.0 { return value }  // The distance may be infinite, and 0 times that is a NaN.
+  distance = to_farthest_corner(tiling.tiles[witness], tiling.tiles[id])
 
-  drop = rounded_up(limit * to_farthest_corner(tiling.tiles[witness], tiling.tiles[id]))
+  // The other factor may be infinite, and 0 times that is a NaN.
+  if limit == 0.0 or distance == 0.0 { return value }
+
+  drop = rounded_up(limit * distance)
   (value - drop).nextafter(-F64.infinity())
 }
 

@@ -52,6 +52,10 @@ test "the widest range gives a number for any limit" {
   expect search.lower_bound(each(100.0, F64.infinity())) == -F64.infinity()
 }
 
+test "with no parameters, the bound is the one value for any limit" {
+  expect searched([], 1, _ => 4.0).lower_bound(each(0.0, 1.0, F64.infinity())) == 4.0
+}
+
 data Cone { x: u8, y: u8, bottom: i8 }
 
 fn Cone.at(self, point: [F64]) -> F64 {
