@@ -1,4 +1,6 @@
+import big { Integer }
 import boxsearch { Bounds, TooSteep }
+import random
 import ./functions { cube, distance, searched }
 
 test "one box's bound is its value less the drop to a corner" {
@@ -37,6 +39,23 @@ test "a limit that the values disprove is refused" {
   }
 }
 
+test "a steep step is noticed far from the best point" {
+  // Only the point at 15, which the one at 17 was cut from, is near enough to disprove the limit.
+  search = searched(cube(1, 0.0, 18.0), 15, point => if point[0] == 17.0 { 10.0 } else { point[0] })
+  expect search.lower_bound(2.5) succeeds
+  expect search.lower_bound(2.0) fails TooSteep { .. }
+  _ = search.lower_bound(2.0) catch e {
+    expect e == TooSteep { slope: 2.5, from: [17.0], to: [15.0] }
+  }
+}
+
+test "a slope is measured along any parameter" {
+  axis = each(0..6)
+  search = searched(cube(6, 0.0, 6.0), 200, point => 5.0 * point[axis])
+  expect search.lower_bound(4.999) fails TooSteep { .. }
+  expect search.lower_bound(5.0) is some(bound) and bound <= 0.0
+}
+
 test "rounding neither disproves an exact limit nor lifts the bound over the minimum" {
   offset = each(0.0, 1e6)
   search = searched(cube(1, 0.1, 0.9), each(1, 9, 100, 5000), point => {
@@ -73,4 +92,60 @@ test "the bound is never above the true minimum" (cones: [Cone; 3], works: [Bool
   bound = search.lower_bound(0.7)
   expect (bound is none) == (search.best() is none)
   if bound is some(least) { expect cones.all(cone => least <= F64(cone.bottom)) }
+}
+
+// A cone's tip is as low as its slope allows, and a corner is as far from the centers as it can be.
+test "the bound reaches a minimum in a corner, for any number of parameters" {
+  bounds = List.filled_by(each(1..=7), axis => Bounds { low: -1.0, high: F64(axis * axis) })
+  tip = List.filled_by(bounds.size, axis => if axis % 2 == 0 { -1.0 } else { bounds[axis].high })
+  failing_radius = each(0.0, 0.9) * distance(tip, bounds.map(range => (range.high - 1.0) / 2.0))
+  search = searched(bounds, each(1, 2, 10, 100), point => {
+    if distance(point, tip) < failing_radius { none } else { 3.0 * distance(point, tip) }
+  })
+
+  expect search.lower_bound(3.0) is some(bound) and bound <= 0.0
+}
+
+// Every finite float is a whole number of 2^-1074ths.
+const unit_bits = 1074
+
+fn in_units(x: F64) -> Integer {
+  (fraction, exponent) = x.frexp()
+  digits = Integer.from_float(fraction.ldexp(53)) else panic("{x} isn't finite")
+  digits.shl(exponent + unit_bits).shr(53)
+}
+
+// Checks that a lone box's bound is low enough, in arithmetic that doesn't round.
+fn expect_exact_bound(bounds: [Bounds], value: F64, limit: F64) {
+  search = searched(bounds, 1, _ => value)
+  bound = search.lower_bound(limit) else panic("an evaluation succeeded")
+  expect bound <= value
+  if bound == -F64.infinity() { return }
+
+  var distance_squared = Integer.from_int(0)
+  for axis, center in search.boxes()[0].center {
+    below = in_units(center).sub(in_units(bounds[axis].low))
+    above = in_units(bounds[axis].high).sub(in_units(center))
+    farther = if below.compare(above) > 0 { below } else { above }
+    distance_squared = distance_squared.add(farther.pow(2))
+  }
+
+  drop = in_units(value).sub(in_units(bound)).shl(unit_bits)
+  expect drop.pow(2).compare(in_units(limit).pow(2).mul(distance_squared)) >= 0
+}
+
+test "rounding never lifts the bound, at any scale" {
+  scale = each(5e-324, 1e-310, 1e-160, 0.1, 1e160, 1e306)
+  bounds = List.filled_by(each(1, 2, 3, 6, 40), axis => Bounds {
+    low: -scale,
+    high: scale * F64(axis + 2),
+  })
+
+  expect_exact_bound(bounds, each(0.0, 1e6, -1e300), each(5e-324, 0.7, 1e100))
+}
+
+test "rounding never lifts the bound of an ordinary box" (seed: u64) {
+  var rng = random.new(seed)
+  bounds = List.filled_by(1 + rng.below(6), _ => Bounds { low: -rng.float(), high: rng.float() })
+  for value in [0.0, rng.float(), 1e6] { expect_exact_bound(bounds, value, 10.0 * rng.float()) }
 }
