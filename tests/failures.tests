@@ -1,18 +1,41 @@
+import boxsearch { Search }
 import ./functions { Standard, cube, distance, searched }
 
+const failures: List<F64?> = [none, F64.nan(), F64.infinity(), -F64.infinity()]
+
 test "when everything fails there's no best point, and the range is still explored evenly" {
-  answer = each(none, some(F64.nan()), some(-F64.infinity()))
+  answer = failures[each(0..failures.size)]
   search = searched(cube(2, 0.0, 18.0), 81, _ => answer)
   expect search.best() is none
   expect search.boxes().all(box => box.spans.all(span => span.high - span.low == 2.0))
 }
 
 test "a box that failed is split in the end, however good the others look" {
+  failure = failures[each(0..failures.size)]
   search = searched(cube(2, 0.0, 18.0), 1500, point => {
-    if point.sum() < 9.0 { distance(point, [2.2, 2.2]) } else { none }
+    if point.sum() < 9.0 { distance(point, [2.2, 2.2]) } else { failure }
   })
 
   expect search.boxes().all(box => box.spans.all(span => span.high - span.low <= 2.0))
+}
+
+test "a box is explored however late its failure is reported" {
+  var search = searched(cube(2, 0.0, 18.0), each(1, 4), point => point.sum())
+  slow = search.ask(limit: 1)[0]
+  search.run(each(0, 49, 50, 1000), point => point.sum())
+  search.tell(slow.id, failures[each(0..failures.size)])
+
+  unsplit = search.boxes()[slow.id]
+  search.run(100, point => point.sum())
+  expect search.boxes()[slow.id].spans != unsplit.spans
+}
+
+test "a search that stalled goes on when the missing answer is a failure" {
+  var search = Search(cube(2, 0.0, 18.0))
+  first = search.ask()[0]
+  expect search.ask() == []
+  search.tell(first.id, failures[each(0..failures.size)])
+  expect search.ask().size == 2
 }
 
 test "the lowest point is found on a small island among failures" {
