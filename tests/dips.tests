@@ -1,4 +1,4 @@
-import boxsearch { Region, Sample }
+import boxsearch { Bounds, Region, Sample }
 import math { pi }
 import ./functions { Standard, cube, distance, searched, shekel5_wells }
 
@@ -43,9 +43,15 @@ test "dips are told apart in the widest range" {
 }
 
 fn touch(a: Region, b: Region) -> Bool {
-  [0, 1].all(
-    axis => a.spans[axis].low <= b.spans[axis].high and b.spans[axis].low <= a.spans[axis].high
-  )
+  every axis, span in a.spans {
+    span.low <= b.spans[axis].high and b.spans[axis].low <= span.high
+  }
+}
+
+fn are_near(a: Region, b: Region, bounds: [Bounds], separation: F64) -> Bool {
+  every axis, range in bounds {
+    (a.center[axis] - b.center[axis]).abs() <= separation * (range.high - range.low)
+  }
 }
 
 // The boxes that water could run to from this one.
@@ -68,7 +74,7 @@ fn downhill_from(boxes: [Region], start: Size) -> List<Size> {
   reached
 }
 
-fn plain_dips(boxes: [Region], reach: F64) -> List<Sample> {
+fn plain_dips(boxes: [Region], bounds: [Bounds], separation: F64) -> List<Sample> {
   var dips = List<Sample>()
   for id, box in boxes {
     value = box.value else continue
@@ -76,7 +82,7 @@ fn plain_dips(boxes: [Region], reach: F64) -> List<Sample> {
     var is_beaten = false
     for other_id, other in boxes {
       rival = other.value else continue
-      is_near = [0, 1].all(axis => (box.center[axis] - other.center[axis]).abs() <= reach)
+      is_near = are_near(box, other, bounds, separation)
       if (rival, other_id) < (value, id) and (is_near or downhill.has(other_id)) {
         is_beaten = true
       }
@@ -90,15 +96,41 @@ fn plain_dips(boxes: [Region], reach: F64) -> List<Sample> {
 
 type Height = Int where 0 <= it <= 4
 
+const uneven_bounds: List<Bounds> = [
+  Bounds { low: 0.0, high: 10.0 },
+  Bounds { low: -3000.0, high: 500.0 },
+  Bounds { low: 0.01, high: 0.02 },
+  Bounds { low: 7.0, high: 7.0 },
+  Bounds { low: -9.0, high: -8.0 },
+]
+
 test "the dips are those that a plain search of the boxes finds" (heights: [Height?; 60]) {
-  var calls = 0
-  search = searched(cube(2, 0.0, 10.0), heights.size, _ => {
-    calls += 1
-    heights[calls - 1].map(height => F64(height))
+  for bounds in [cube(2, 0.0, 10.0)] + [1, 2, 3, 5].map(size => copy uneven_bounds[..size]) {
+    var calls = 0
+    search = searched(bounds, heights.size, _ => {
+      calls += 1
+      heights[calls - 1].map(height => F64(height))
+    })
+
+    for separation in [0.0, 0.2, 0.45] {
+      expect search.dips(separation) == plain_dips(search.boxes(), bounds, separation)
+      expect search.dips(separation).first() == search.best()
+    }
+  }
+}
+
+test "two dips are told apart by any one parameter, as a fraction of its own range" {
+  bounds = uneven_bounds[..3]
+  deep: List<F64> = [0.3, 0.3, 0.3]
+  var shallow = copy deep
+  shallow[each(0..3)] = 0.7
+  search = searched(bounds, 1000, point => {
+    scaled = List.filled_by(3, axis => {
+      (point[axis] - bounds[axis].low) / (bounds[axis].high - bounds[axis].low)
+    })
+
+    min(distance(scaled, deep), distance(scaled, shallow) + 0.01)
   })
 
-  for separation in [0.0, 0.2] {
-    expect search.dips(separation) == plain_dips(search.boxes(), 10.0 * separation)
-    expect search.dips(separation).first() == search.best()
-  }
+  expect search.dips(0.35).size == 2 and search.dips(0.45).size == 1
 }
