@@ -1,6 +1,7 @@
 // Picks out the distinct dips among the points that have been evaluated.
 
 import ./outcomes { Outcomes }
+import ./side { Side }
 import ./tiling { Tile, Tiling }
 
 // Returns the id of the point at the bottom of each dip, lowest first. No tile that touches a
@@ -66,18 +67,28 @@ fn has_better_nearby(
   value: F64,
   separation: F64,
 ) -> Bool {
-  nearby = List.filled_by(tiling.range.sides.size, axis => {
-    whole = tiling.range.sides[axis]
-    reach = separation * whole.high - separation * whole.low  // The width itself could overflow.
-    center = tiling.tiles[id].sides[axis].center
-    (center - reach, center + reach)
-  })
-
+  nearby = surroundings(tiling.tiles[id], tiling.range, separation)
   tiling.any_touching(nearby, other => {
     outcomes.value(other) is some(rival)
       and (rival, other) < (value, id)
       and is_centered_in(tiling.tiles[other], nearby)
   })
+}
+
+// Returns the edges of the region that's within `separation` of a tile's center.
+fn surroundings(tile: Tile, range: Tile, separation: F64) -> List<(F64, F64)> {
+  List.filled_by(range.sides.size, axis => {
+    stretch_around(tile.sides[axis].center, range.sides[axis], separation)
+  })
+}
+
+fn stretch_around(center: F64, whole: Side, separation: F64) -> (F64, F64) {
+  (low, high) = (separation * whole.low, separation * whole.high)
+  reach = high - low
+  if reach.is_finite() { return (center - reach, center + reach) }
+
+  // A reach that overflows may still end inside the range.
+  (center - high + low, center + high - low)
 }
 
 fn is_centered_in(tile: Tile, region: [(F64, F64)]) -> Bool {

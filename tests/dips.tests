@@ -40,6 +40,7 @@ test "there are no dips until an evaluation succeeds" {
 test "dips are told apart in the widest range" {
   search = searched(cube(1, -F64.max_value(), F64.max_value()), 200, point => -point[0].abs())
   expect search.dips().size == 2 and search.dips(1.0).size == 1
+  expect search.dips(each(0.6, 0.9)).size == 2
 }
 
 fn touch(a: Region, b: Region) -> Bool {
