@@ -68,6 +68,10 @@ pub type Search {
   pace: Pace,
 }
   claim @outcomes.all.size <= @tiling.tiles.size
+  // No box is given up on, whatever its answer was and whenever that came.
+  claim every id: Size {
+    is_rightly_queued(@tiling, @outcomes, id, @candidates.count_of(id) + @unranked.count_of(id))
+  }
 
 pub fn Search.new(bounds: [Bounds]) -> Search fails InvalidBounds {
   claim succeeds == every range in bounds {
@@ -76,6 +80,7 @@ pub fn Search.new(bounds: [Bounds]) -> Search fails InvalidBounds {
 
   claim if succeeds {
     result.request_count() == 0
+      and result.has_more()
       and every point: List<F64> { result.covers(point) == is_within(point, bounds) }
   }
 
@@ -104,6 +109,7 @@ pub fn Search.ask(edit self, limit: Size? = none) -> List<Request> {
   }
 
   claim if limit is some(most) { result.size <= most }
+  claim if result.is_empty() and limit != 0 { not (old self).has_more() and not @has_more() }
   claim every at, request in result {
     request.id == (old self).request_count() + at
       and identical(request.point, @point_of(request.id))
@@ -224,30 +230,68 @@ fn Search.sample(self, id: Size) -> Sample {
 // One round of the method. The centers of the tiles that it adds are the next batch.
 fn Search.split_promising(edit self) {
   claim @continues(old self) and identical(@outcomes, old @outcomes)
+  claim @tiling.tiles.size > old @tiling.tiles.size
+    or (identical(@tiling, old @tiling) and every id: Size { not @can_split(id) })
 
-  for id in replace(edit @unranked, []) {
-    size = @tiling.tiles[id].divisible_size() else continue
-    @candidates.add(Candidate { id, size, value: @outcomes.value(id) else @stand_in(id) })
-  }
-
+  @rank_answered()
   target = @pace.next_target(@outcomes)
-  for id in @candidates.take_promising(target) {
-    axis = @axis_to_split(@tiling.tiles[id])
+  chosen = @candidates.take_promising(target)
+  for at, id in chosen {
+    invariant @tiling.tiles.size == old @tiling.tiles.size + 2 * at
+    invariant at > 0 or identical(@tiling, old @tiling)
+    invariant identical(@tiling.range, old @tiling.range)
+    invariant every other in 0..old @tiling.tiles.size {
+      identical(@tiling.tiles[other].point(), (old @tiling.tiles)[other].point())
+    }
+
+    invariant every other: Size {
+      is_rightly_queued(
+        @tiling,
+        @outcomes,
+        other,
+        @candidates.count_of(other) + chosen.count_of(other),
+      )
+    }
+
+    axis = axis_to_split(@tiling.tiles[id], @splits_by_axis)
     @tiling.split(id, axis)
     @splits_by_axis[axis] += 1
-    @unranked.push(id)
   }
+
+  @unranked = chosen
+}
+
+fn Search.rank_answered(edit self) {
+  claim identical(@tiling, old @tiling) and identical(@outcomes, old @outcomes)
+  claim @unranked.is_empty()
+
+  for at, id in @unranked {
+    invariant every other: Size {
+      is_rightly_queued(
+        @tiling,
+        @outcomes,
+        other,
+        @candidates.count_of(other) + @unranked[at..].count_of(other),
+      )
+    }
+
+    size = @tiling.tiles[id].divisible_size() else continue
+    value = @outcomes.value(id) else stand_in(@tiling, @outcomes, id)
+    @candidates.add(Candidate { id, size, value })
+  }
+
+  @unranked.clear()
 }
 
 // A tile whose evaluation failed competes with the lowest value next to it, since the best point is
 // often at the edge of where a model works. With no such value it waits until it's the largest.
-fn Search.stand_in(self, id: Size) -> F64 {
-  @tiling.neighbors(id).filter_map(other => @outcomes.value(other)).min() else F64.infinity()
+fn stand_in(tiling: Tiling, outcomes: Outcomes, id: Size) -> F64 {
+  tiling.neighbors(id).filter_map(other => outcomes.value(other)).min() else F64.infinity()
 }
 
 // Picks the longest side. A tie goes to the parameter that the whole search has split least.
-fn Search.axis_to_split(self, tile: Tile) -> Size {
-  tile.divisible_axes().min_by(axis => (tile.sides[axis].depth, @splits_by_axis[axis]))
+fn axis_to_split(tile: Tile, splits_by_axis: [Size]) -> Size {
+  tile.divisible_axes().min_by(axis => (tile.sides[axis].depth, splits_by_axis[axis]))
     else panic("a candidate has a side that can be cut")
 }
 
@@ -283,4 +327,21 @@ pub spec fn Search.is_waiting_for(self, id: Int) -> Bool { @outcomes.all.get(id)
 pub spec fn Search.continues(self, earlier: Search) -> Bool {
   identical(@tiling.range, earlier.tiling.range)
     and every id in 0..earlier.request_count() { identical(@point_of(id), earlier.point_of(id)) }
+}
+
+// Whether a box has been answered for, with a value or a failure, and has room for a cut.
+pub spec fn Search.can_split(self, id: Int) -> Bool {
+  @outcomes.is_answered(id) and @tiling.tiles[id].is_divisible()
+}
+
+// Whether a box's center is still to be requested, or a box can be split.
+pub spec fn Search.has_more(self) -> Bool {
+  @request_count() < @tiling.tiles.size or any id: Size { @can_split(id) }
+}
+
+// Whether a tile may be in line for a split this many times. One that turns out to be too small
+// leaves the line when it's ranked.
+spec fn is_rightly_queued(tiling: Tiling, outcomes: Outcomes, id: Int, times: Int) -> Bool {
+  if not outcomes.is_answered(id) { return times == 0 }
+  times == 1 or (times == 0 and tiling.tiles.get(id) is some(tile) and not tile.is_divisible())
 }

@@ -6,14 +6,30 @@ pub data Candidate { id: Size, size: F64, value: F64 }
 // The candidates of one size.
 type Group { size: F64, members: Heap<Candidate> }
 
-// The groups go from the largest size to the smallest, and none is empty.
+// The groups go from the largest size to the smallest.
 pub type Candidates { groups: List<Group> }
+  claim every group in @groups { group.members.size > 0 }
+
+// How many times a box is among the candidates.
+pub spec fn Candidates.count_of(self, id: Int) -> Int {
+  claim result >= 0
+
+  count_in(@groups, id)
+}
+
+spec fn count_in(groups: [Group], id: Int) -> Int {
+  groups.sum(group => group.members.items().count(member => member.id == id))
+}
 
 pub fn Candidates.new() -> Candidates { Candidates { groups: [] } }
 
 pub fn Candidates.is_empty(self) -> Bool { @groups.is_empty() }
 
 pub fn Candidates.add(edit self, candidate: Candidate) {
+  claim every id: Size {
+    @count_of(id) == (old self).count_of(id) + if id == candidate.id { 1 } else { 0 }
+  }
+
   at = @groups.partition_point(group => group.size > candidate.size)
   if at == @groups.size or @groups[at].size != candidate.size {
     @groups.insert(at, Group { size: candidate.size, members: Heap() })
@@ -28,9 +44,21 @@ pub fn Candidates.add(edit self, candidate: Candidate) {
 // there's a slope at which that's the lowest of any box, and reaches the target. A steep enough
 // slope always favors one of the largest, which is why no box waits forever.
 pub fn Candidates.take_promising(edit self, target: F64) -> List<Size> {
+  claim every id: Size {
+    @count_of(id) + result.count_of(id) == (old self).count_of(id)
+  }
+
+  claim if result.is_empty() {
+    every id: Size { (old self).count_of(id) == 0 }
+  }
+
   leaders = @groups.map(group => group.members.peek() else panic("no group is empty"))
   var chosen = List<Size>()
   for at in lower_hull(leaders.map(leader => (leader.size, leader.value)), target) {
+    invariant every id: Size {
+      count_in(@groups, id) + chosen.count_of(id) == count_in(old @groups, id)
+    }
+
     leader = @groups[at].members.pop(is_better) else panic("no group is empty")
     chosen.push(leader.id)
   }
@@ -47,8 +75,12 @@ type Dot = (F64, F64)
 // Given dots from the largest size to the smallest, returns the positions of those on the lower
 // convex hull that runs from the first of them down to the target, at size 0.
 fn lower_hull(dots: [Dot], target: F64) -> List<Size> {
+  claim dots.is_empty() or result.first() == 0
+
   var hull = List<Size>()
   for at, dot in dots {
+    invariant if at == 0 { hull.is_empty() } else { hull.first() == 0 }
+
     if hull.last() is some(last) and dot.1 >= dots[last].1 { continue }
     trim_hull(edit hull, dots, dot)
     hull.push(at)
@@ -60,6 +92,8 @@ fn lower_hull(dots: [Dot], target: F64) -> List<Size> {
 
 // Drops the dots at the end of a hull that would be above it if it went on to `next`.
 fn trim_hull(edit hull: List<Size>, dots: [Dot], next: Dot) {
+  claim hull.first() == (old hull).first()
+
   while hull is [.., before, last] and slope(dots[last], next) > slope(dots[before], dots[last]) {
     _ = hull.pop()
   }

@@ -25,6 +25,10 @@ pub fn Outcomes.value(self, id: Size) -> F64? {
   if @all.get(id) is some(:value(value)) { value } else { none }
 }
 
+pub spec fn Outcomes.is_answered(self, id: Int) -> Bool {
+  0 <= id < @all.size and @all[id] is not :waiting
+}
+
 // Returns the median of the first few values, or none if there aren't any.
 pub fn Outcomes.typical_value(self) -> F64? {
   @earliest.map(((_, value)) => value).sorted().get(@earliest.size / 2)

@@ -24,10 +24,18 @@ pub spec fn Tile.point(self) -> [F64] {
 
 pub fn Tile.edges(self) -> List<(F64, F64)> { @sides.map(side => (side.low, side.high)) }
 
+pub spec fn Tile.is_divisible(self) -> Bool {
+  any side in @sides { side.thirds() is not none }
+}
+
 // Returns the axes across which the tile can still be cut.
 pub fn Tile.divisible_axes(self) -> List<Size> {
+  claim result.is_empty() == not @is_divisible()
+
   var axes = List<Size>()
   for axis, side in @sides {
+    invariant axes.is_empty() == every done in 0..axis { @sides[done].thirds() is none }
+
     if side.thirds() is not none { axes.push(axis) }
   }
 
@@ -37,6 +45,8 @@ pub fn Tile.divisible_axes(self) -> List<Size> {
 // Returns the length of the tile's diagonal when each parameter's range is scaled to 1, or none if
 // it can't be split. Sides that can't be cut are left out, so a fixed parameter changes nothing.
 pub fn Tile.divisible_size(self) -> F64? {
+  claim (result is not none) == @is_divisible()
+
   // Adding in one order gives tiles of the same shape exactly the same size.
   depths = @divisible_axes().map(axis => @sides[axis].depth).sorted()
   least = try depths.first()
@@ -70,7 +80,7 @@ pub type Tiling {
   }
 
 pub fn Tiling.new(range: Tile) -> Tiling {
-  claim identical(result.range, range)
+  claim identical(result.range, range) and result.tiles.size == 1
 
   Tiling { range, tiles: [range], histories: [History { parent: none }] }
 }
@@ -82,6 +92,10 @@ pub fn Tiling.split(edit self, id: Size, axis: Size) {
   claim identical(@range, old @range) and @tiles.size == old @tiles.size + 2
   claim every other in 0..old @tiles.size {
     identical(@tiles[other].point(), (old @tiles)[other].point())
+  }
+
+  claim every other in 0..old @tiles.size {
+    other == id or identical(@tiles[other], (old @tiles)[other])
   }
 
   thirds = @tiles[id].sides[axis].thirds() else panic("only a side with room is split")
