@@ -72,6 +72,7 @@ pub type Search {
   claim every id: Size {
     is_rightly_queued(@tiling, @outcomes, id, @candidates.count_of(id) + @unranked.count_of(id))
   }
+  claim has_current_sizes(@candidates, @tiling)
 
 pub fn Search.new(bounds: [Bounds]) -> Search fails InvalidBounds {
   claim succeeds == every range in bounds {
@@ -110,6 +111,12 @@ pub fn Search.ask(edit self, limit: Size? = none) -> List<Request> {
 
   claim if limit is some(most) { result.size <= most }
   claim if result.is_empty() and limit != 0 { not (old self).has_more() and not @has_more() }
+
+  // Each round splits one of the largest boxes, however bad it looks, so none waits forever.
+  claim if (old self).has_requested_all() and (old self).has_more() {
+    @has_split_a_largest(old self)
+  }
+
   claim every at, request in result {
     request.id == (old self).request_count() + at
       and identical(request.point, @point_of(request.id))
@@ -230,13 +237,16 @@ fn Search.sample(self, id: Size) -> Sample {
 // One round of the method. The centers of the tiles that it adds are the next batch.
 fn Search.split_promising(edit self) {
   claim @continues(old self) and identical(@outcomes, old @outcomes)
-  claim @tiling.tiles.size > old @tiling.tiles.size
+  claim (@tiling.tiles.size > old @tiling.tiles.size and @has_split_a_largest(old self))
     or (identical(@tiling, old @tiling) and every id: Size { not @can_split(id) })
 
   @rank_answered()
   target = @pace.next_target(@outcomes)
   chosen = @candidates.take_promising(target)
+  prove if chosen.first() is some(first) { (old self).is_largest(first) }
   for at, id in chosen {
+    invariant has_current_sizes(@candidates, @tiling)
+    invariant at == 0 or not identical(@tiling.tiles[chosen[0]], (old @tiling.tiles)[chosen[0]])
     invariant @tiling.tiles.size == old @tiling.tiles.size + 2 * at
     invariant at > 0 or identical(@tiling, old @tiling)
     invariant identical(@tiling.range, old @tiling.range)
@@ -266,6 +276,7 @@ fn Search.rank_answered(edit self) {
   claim @unranked.is_empty()
 
   for at, id in @unranked {
+    invariant has_current_sizes(@candidates, @tiling)
     invariant every other: Size {
       is_rightly_queued(
         @tiling,
@@ -334,9 +345,25 @@ pub spec fn Search.can_split(self, id: Int) -> Bool {
   @outcomes.is_answered(id) and @tiling.tiles[id].is_divisible()
 }
 
+// Whether no box that can be split is larger than this one.
+pub spec fn Search.is_largest(self, id: Int) -> Bool {
+  @can_split(id) and every other: Size {
+    if @can_split(other) { size_of(@tiling, other) <= size_of(@tiling, id) }
+  }
+}
+
+pub spec fn Search.has_split_a_largest(self, earlier: Search) -> Bool {
+  any id in 0..@tiling.tiles.size {
+    earlier.is_largest(id) and not identical(@tiling.tiles[id], earlier.tiling.tiles[id])
+  }
+}
+
+// Whether every box's center has been requested, so that the next `ask` starts a round.
+pub spec fn Search.has_requested_all(self) -> Bool { @request_count() == @tiling.tiles.size }
+
 // Whether a box's center is still to be requested, or a box can be split.
 pub spec fn Search.has_more(self) -> Bool {
-  @request_count() < @tiling.tiles.size or any id: Size { @can_split(id) }
+  not @has_requested_all() or any id: Size { @can_split(id) }
 }
 
 // Whether a tile may be in line for a split this many times. One that turns out to be too small
@@ -344,4 +371,22 @@ pub spec fn Search.has_more(self) -> Bool {
 spec fn is_rightly_queued(tiling: Tiling, outcomes: Outcomes, id: Int, times: Int) -> Bool {
   if not outcomes.is_answered(id) { return times == 0 }
   times == 1 or (times == 0 and tiling.tiles.get(id) is some(tile) and not tile.is_divisible())
+}
+
+spec fn has_current_sizes(candidates: Candidates, tiling: Tiling) -> Bool {
+  every candidate: Candidate {
+    if candidates.has(candidate) {
+      tiling.tiles.get(candidate.id) is some(tile)
+        and tile.is_divisible()
+        and identical(candidate.size, size_of(tiling, candidate.id))
+    }
+  }
+}
+
+spec fn size_of(tiling: Tiling, id: Int) -> F64 {
+  if tiling.tiles.get(id) is some(tile) and tile.divisible_size() is some(size) {
+    size
+  } else {
+    0.0
+  }
 }

@@ -1,7 +1,7 @@
 // Chooses the boxes that look best for their size, which the method calls "potentially optimal".
 
 // A box that could be split. Its value is infinite if nothing is known about it.
-pub data Candidate { id: Size, size: F64, value: F64 }
+pub data Candidate { id: Size, size: F64, value: F64 } where size >= 0.0
 
 // The candidates of one size.
 type Group { size: F64, members: Heap<Candidate> }
@@ -9,10 +9,37 @@ type Group { size: F64, members: Heap<Candidate> }
 // The groups go from the largest size to the smallest.
 pub type Candidates { groups: List<Group> }
   claim every group in @groups { group.members.size > 0 }
+  claim is_by_size(@groups)
+
+spec fn is_by_size(groups: [Group]) -> Bool {
+  (every group in groups {
+    every member in group.members.items() { member.size == group.size }
+  })
+    and every later in 0..groups.size {
+      every earlier in 0..later { groups[earlier].size > groups[later].size }
+    }
+}
+
+pub spec fn Candidates.has(self, candidate: Candidate) -> Bool { is_in(@groups, candidate) }
+
+spec fn is_in(groups: [Group], candidate: Candidate) -> Bool {
+  any group in groups {
+    any member in group.members.items() { identical(member, candidate) }
+  }
+}
 
 // How many times a box is among the candidates.
 pub spec fn Candidates.count_of(self, id: Int) -> Int {
   claim result >= 0
+  claim every candidate: Candidate {
+    if @has(candidate) and candidate.id == id { result > 0 }
+  }
+
+  claim if result > 0 {
+    any group in @groups {
+      any member in group.members.items() { member.id == id and @has(member) }
+    }
+  }
 
   count_in(@groups, id)
 }
@@ -28,6 +55,10 @@ pub fn Candidates.is_empty(self) -> Bool { @groups.is_empty() }
 pub fn Candidates.add(edit self, candidate: Candidate) {
   claim every id: Size {
     @count_of(id) == (old self).count_of(id) + if id == candidate.id { 1 } else { 0 }
+  }
+
+  claim every other: Candidate {
+    if @has(other) { (old self).has(other) or identical(other, candidate) }
   }
 
   at = @groups.partition_point(group => group.size > candidate.size)
@@ -50,6 +81,18 @@ pub fn Candidates.take_promising(edit self, target: F64) -> List<Size> {
 
   claim if result.is_empty() {
     every id: Size { (old self).count_of(id) == 0 }
+  }
+
+  claim every candidate: Candidate {
+    if @has(candidate) { (old self).has(candidate) }
+  }
+
+  claim if result.first() is some(first) {
+    any largest: Candidate {
+      (old self).has(largest) and largest.id == first and every other: Candidate {
+        if (old self).has(other) { other.size <= largest.size }
+      }
+    }
   }
 
   leaders = @groups.map(group => group.members.peek() else panic("no group is empty"))

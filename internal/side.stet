@@ -29,7 +29,7 @@ pub fn Side.whole(low: F64, high: F64) -> Side {
 // Cuts the side in three. Returns none if too few floats are left in it for two new centers.
 pub fn Side.thirds(self) -> Thirds? {
   claim if result is some(thirds) {
-    thirds.divide(self) and identical(thirds.middle.center, @center)
+    thirds.divide(self) and identical(thirds.middle.center, @center) and @low < thirds.middle.low
   }
 
   below = (@center - @low) / 3.0

@@ -95,7 +95,7 @@ pub fn Tiling.split(edit self, id: Size, axis: Size) {
   }
 
   claim every other in 0..old @tiles.size {
-    other == id or identical(@tiles[other], (old @tiles)[other])
+    identical(@tiles[other], (old @tiles)[other]) == (other != id)
   }
 
   thirds = @tiles[id].sides[axis].thirds() else panic("only a side with room is split")
