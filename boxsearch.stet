@@ -167,6 +167,14 @@ pub fn Search.tell(edit self, id: Size, value: F64?) fails UnexpectedAnswer {
 
 // Asks for points and evaluates them one by one, until it has done `budget` more or none are left.
 pub fn Search.run(edit self, budget: Size, evaluate: fn([F64]) -> F64?) {
+  claim @continues(old self)
+  claim (old self).request_count() <= @request_count() <= (old self).request_count() + budget
+  claim @request_count() == (old self).request_count() + budget or not @has_more()
+  claim every id: Size { @is_waiting_for(id) == (old self).is_waiting_for(id) }
+  claim every id in 0..(old self).request_count() {
+    identical(@value_of(id), (old self).value_of(id))
+  }
+
   for _ in 0..budget {
     [request] = @ask(limit: 1) else return
     @tell(request.id, evaluate(request.point)) catch _ { panic("a new request awaits its answer") }

@@ -2,7 +2,9 @@
 
 import ./boxsearch { Bounds, Region, Sample, Search, is_within }
 
-pub type Call = ask(Size?) | tell(Size, F64?)
+// A `run` has a budget, and the answer to each request by its id. That can stand for any function,
+// even one that remembers its calls.
+pub type Call = ask(Size?) | tell(Size, F64?) | run(Size, List<F64?>)
 
 // What a caller would have written down: each point that it was given, and each finite value that
 // the search accepted, with its request's id.
@@ -70,6 +72,13 @@ pub fn make_calls(bounds: [Bounds], calls: [Call]) -> Diary {
         search.tell(id, answer) catch _ { continue }
         if answer is some(value) and value.is_finite() { successes.push((id, value)) }
       }
+      :run(budget, answers) => search.run(budget, point => {
+        id = points.size
+        points.push(point)
+        answer = answers.get(id) else return none
+        if answer is some(value) and value.is_finite() { successes.push((id, value)) }
+        answer
+      })
     }
   }
 

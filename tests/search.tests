@@ -63,6 +63,20 @@ test "neither the size of the batches nor the order of the answers changes the p
   expect points == expected
 }
 
+test "a run records each answer at its own point, and the next run goes on from there" {
+  var search = Search(Standard.camel.bounds()), answers = List<(List<F64>, F64?)>()
+  for budget in [0, 1, 6, 93] {
+    search.run(budget, point => {
+      answer = if point[0] > 1.0 { none } else { some(Standard.camel.at(point)) }
+      answers.push((point, answer))
+      answer
+    })
+  }
+
+  expect search.request_count() == 100
+  expect search.boxes()[..100].map(box => (box.center, box.value)) == answers
+}
+
 test "a slow evaluation doesn't hold up the rest" {
   var search = searched(cube(2, 0.0, 1.0), 9, point => point[0])
   slow = search.ask(limit: 1)[0]
