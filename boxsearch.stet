@@ -7,10 +7,11 @@ pub module
 
 import ./internal/candidates { Candidate, Candidates }
 import ./internal/dips
+import ./internal/distance { distance_between, hypot_keeps_order }
 import ./internal/outcomes { Outcomes }
 import ./internal/pace { Pace }
 import ./internal/side { Side }
-import ./internal/steepness
+import ./internal/steepness { least_allowed }
 import ./internal/tiling { Tile, Tiling }
 
 // One parameter's range, with both ends included. Equal ends hold the parameter fixed.
@@ -210,6 +211,23 @@ pub fn Search.dips(self, separation: Fraction = 0.05) -> List<Sample> {
 // steeper than `limit`. That's none until an evaluation succeeds. It fails if it notices values
 // that disprove the limit, but no number of samples can confirm one.
 pub fn Search.lower_bound(self, limit: Steepness) -> F64? fails TooSteep {
+  claim if succeeds {
+    (result is none) == every id: Size { @value_of(id) is none }
+  }
+
+  // To go below the bound anywhere, the function would have to fall too steeply from a known value.
+  claim if succeeds and result is some(bound) and hypot_keeps_order() {
+    every point: List<F64> {
+      if @covers(point) {
+        any id in 0..@request_count() {
+          @value_of(id) is some(value)
+            and bound <= least_allowed(value, limit, distance_between(@point_of(id), point))
+        }
+      }
+    }
+  }
+
+  proof tiling.has_no_gap(@tiling)
   steepness.check(@tiling, @outcomes, limit)
   steepness.lower_bound(@tiling, @outcomes, limit)
 }

@@ -11,6 +11,7 @@ pub type Side {
   pub readonly includes_high: Bool,
   pub readonly depth: Size,  // How many times the range was cut in three to get this side.
 } where low <= center and (center < high or (includes_high and center <= high))
+  claim @low.is_finite() and @high.is_finite()
 
 pub data Thirds { lower: Side, middle: Side, upper: Side }
 

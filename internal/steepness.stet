@@ -1,5 +1,8 @@
 // What follows from a limit on how steep the function is (a Lipschitz constant).
 
+import ./distance {
+  between_centers, distance_between, hypot_keeps_order, rounded_up, to_farthest_corner,
+}
 import ./outcomes { Outcomes }
 import ./tiling { Tile, Tiling }
 
@@ -38,18 +41,32 @@ pub fn check(tiling: Tiling, outcomes: Outcomes, limit: Steepness) fails TooStee
 
 // Returns the least that the function could be in any tile, or none if no value is known.
 pub fn lower_bound(tiling: Tiling, outcomes: Outcomes, limit: Steepness) -> F64? {
+  claim (result is none) == (outcomes.best_id is none)
+  claim if result is some(bound) {
+    every tile in tiling.tiles { is_supported(tiling, outcomes, limit, tile, bound) }
+  }
+
   best_id = try outcomes.best_id
   var lowest = F64.infinity()
   for id in 0..tiling.tiles.size {
+    invariant if hypot_keeps_order() { not lowest.is_nan() }
+    invariant every done in 0..id {
+      is_supported(tiling, outcomes, limit, tiling.tiles[done], lowest)
+    }
+
     var floor = -F64.infinity()
     for witness in [Size(id), best_id] {
       floor = max(floor, floor_from(tiling, outcomes, witness, id, limit))
     }
 
+    prove is_supported(tiling, outcomes, limit, tiling.tiles[id], floor)
+
     // A tile with no value may still hold the minimum, so it relies on the values around it. There
     // can be thousands, so this stops once one shows that the tile doesn't decide the answer.
     if floor < lowest and outcomes.value(id) is none {
       _ = any_around(tiling, id, witness => {
+        invariant is_supported(tiling, outcomes, limit, tiling.tiles[id], floor)
+
         floor = max(floor, floor_from(tiling, outcomes, witness, id, limit))
         floor >= lowest
       })
@@ -69,8 +86,30 @@ fn floor_from(
   id: Size,
   limit: Steepness,
 ) -> F64 {
+  require id < tiling.tiles.size
+  claim if outcomes.value(witness) is some(value) {
+    is_floor(result, tiling.tiles[id], tiling.tiles[witness], value, limit)
+  } else {
+    result == -F64.infinity()
+  }
+
   value = outcomes.value(witness) else return -F64.infinity()
-  distance = to_farthest_corner(tiling.tiles[witness], tiling.tiles[id])
+  prove tiling.tiles[id].has(tiling.tiles[id].point())
+  after_falling(value, limit, to_farthest_corner(tiling.tiles[witness], tiling.tiles[id]))
+}
+
+// Returns the least that a value could fall to within some distance, rounded down.
+fn after_falling(value: F64, limit: Steepness, distance: F64) -> F64 {
+  claim every shorter: F64 {
+    if value.is_finite() and 0.0 <= shorter <= distance {
+      result <= least_allowed(value, limit, shorter)
+    }
+  }
+
+  // The subtraction may round up, so the result has to be a step below it.
+  claim if limit > 0.0 and distance > 0.0 and (value - limit * distance).is_finite() {
+    result < value - limit * distance
+  }
 
   // The other factor may be infinite, and 0 times that is a NaN.
   if limit == 0.0 or distance == 0.0 { return value }
@@ -90,25 +129,34 @@ fn any_around(tiling: Tiling, id: Size, matches: fn(Size) -> Bool) -> Bool {
   tiling.any_touching(tiling.tiles[id].edges(), matches)
 }
 
-fn between_centers(a: Tile, b: Tile) -> F64 {
-  var distance = 0.0
-  for axis, side in a.sides {
-    distance = distance.hypot(side.center - b.sides[axis].center)
-  }
+// The claims above are written in these terms.
 
-  distance
+// The least that a function could be at some distance from where it has a value.
+pub spec fn least_allowed(value: F64, limit: Steepness, distance: F64) -> F64 {
+  opaque
+  if limit == 0.0 or distance == 0.0 { value } else { value - limit * distance }
 }
 
-// Measures from one tile's center to another's farthest corner, and never comes out short.
-fn to_farthest_corner(from: Tile, to: Tile) -> F64 {
-  var distance = 0.0
-  for axis, side in to.sides {
-    center = from.sides[axis].center
-    distance = rounded_up(distance.hypot(max(center - side.low, side.high - center)))
+// Whether a value at the center of `witness` keeps the function from going below `floor` in a tile.
+spec fn is_floor(floor: F64, tile: Tile, witness: Tile, value: F64, limit: Steepness) -> Bool {
+  if hypot_keeps_order() {
+    not floor.is_nan() and every point: List<F64> {
+      if tile.has(point) {
+        floor <= least_allowed(value, limit, distance_between(witness.point(), point))
+      }
+    }
   }
-
-  distance
 }
 
-// Makes up for a few roundings in a number that isn't negative.
-fn rounded_up(x: F64) -> F64 { (x * (1.0 + 4.0 * F64.epsilon())).nextafter(F64.infinity()) }
+// Whether some value that was reported does that.
+spec fn is_supported(
+  tiling: Tiling,
+  outcomes: Outcomes,
+  limit: Steepness,
+  tile: Tile,
+  floor: F64,
+) -> Bool {
+  any id, witness in tiling.tiles {
+    outcomes.all.get(id) is some(:value(value)) and is_floor(floor, tile, witness, value, limit)
+  }
+}

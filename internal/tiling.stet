@@ -151,3 +151,11 @@ pub proof fn centers_are_distinct(tiling: Tiling) {
     every earlier in 0..later { tiling.tiles[earlier].point() != tiling.tiles[later].point() }
   }
 }
+
+pub proof fn has_no_gap(tiling: Tiling) {
+  claim every point: List<F64> {
+    if tiling.range.has(point) {
+      any tile in tiling.tiles { tile.has(point) }
+    }
+  }
+}
