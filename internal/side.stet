@@ -33,6 +33,8 @@ pub fn Side.thirds(self) -> Thirds? {
     thirds.divide(self) and identical(thirds.middle.center, @center) and @low < thirds.middle.low
   }
 
+  claim if result is some(thirds) { thirds.are_in_a_row(self) }
+
   below = (@center - @low) / 3.0
   above = (@high - @center) / 3.0
   (lower_center, lower_cut) = (@low + below, @center - below)
@@ -57,4 +59,12 @@ pub spec fn Thirds.divide(self, whole: Side) -> Bool {
       and not (@middle.has(x) and @upper.has(x))
       and not (@lower.has(x) and @upper.has(x))
   }
+}
+
+// The thirds go from edge to edge of the whole.
+pub spec fn Thirds.are_in_a_row(self, whole: Side) -> Bool {
+  @lower.low == whole.low
+    and @lower.high == @middle.low
+    and @middle.high == @upper.low
+    and @upper.high == whole.high
 }

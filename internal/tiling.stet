@@ -22,7 +22,29 @@ pub spec fn Tile.point(self) -> [F64] {
   @sides.map(side => side.center)
 }
 
-pub fn Tile.edges(self) -> List<(F64, F64)> { @sides.map(side => (side.low, side.high)) }
+pub fn Tile.edges(self) -> List<(F64, F64)> {
+  claim every other: Tile { other.meets(result) == other.touches(self) }
+
+  @sides.map(side => (side.low, side.high))
+}
+
+// Whether the tile touches or overlaps a region, which has a low and a high edge for each axis.
+pub spec fn Tile.meets(self, region: [(F64, F64)]) -> Bool {
+  region.size == @sides.size
+    and every axis, side in @sides { region[axis].0 <= side.high and side.low <= region[axis].1 }
+}
+
+pub spec fn Tile.touches(self, other: Tile) -> Bool {
+  other.sides.size == @sides.size and every axis, side in @sides {
+    other.sides[axis].low <= side.high and side.low <= other.sides[axis].high
+  }
+}
+
+spec fn Tile.is_inside(self, outer: Tile) -> Bool {
+  outer.sides.size == @sides.size and every axis, side in @sides {
+    outer.sides[axis].low <= side.low and side.high <= outer.sides[axis].high
+  }
+}
 
 pub spec fn Tile.is_divisible(self) -> Bool {
   any side in @sides { side.thirds() is not none }
@@ -65,9 +87,25 @@ fn Tile.with_side(self, axis: Size, side: Side) -> Tile {
 // What was below `low` became the tile `lower_id`, and what was above `high` became the next one.
 type Cut { axis: Size, low: F64, high: F64, lower_id: Size }
 
+spec fn Cut.keeps(self, tile: Tile) -> Bool {
+  tile.sides.get(@axis) is some(side) and @low <= side.low and side.high <= @high
+}
+
+spec fn Cut.cuts_off(self, id: Int, tile: Tile) -> Bool {
+  tile.sides.get(@axis) is some(side)
+    and ((id == @lower_id and side.high <= @low) or (id == @lower_id + 1 and @high <= side.low))
+}
+
 // Where a tile came from, and what has been cut from it since, oldest first. Together these make a
 // search tree of the tiles.
-type History { parent: Size?, cuts: List<Cut> = [] }
+type History { parent: Size?, uncut: ProofOnly<Tile>, cuts: List<Cut> = [] }
+
+// Whether going through the cuts in order leads to a child that began as `tile`.
+spec fn History.leads_to(self, child: Int, tile: Tile) -> Bool {
+  tile.is_inside(@uncut) and any at, cut in @cuts {
+    cut.cuts_off(child, tile) and every earlier in 0..at { @cuts[earlier].keeps(tile) }
+  }
+}
 
 // A tile's id is its position in `tiles`. It keeps its id and its center when it's split.
 pub type Tiling {
@@ -78,11 +116,23 @@ pub type Tiling {
   claim every point: List<F64> {
     @tiles.count(tile => tile.has(point)) == if @range.has(point) { 1 } else { 0 }
   }
+  // The search tree agrees with the tiles.
+  claim @histories.size == @tiles.size
+  claim every id, history in @histories {
+    @tiles[id].is_inside(history.uncut) and every cut in history.cuts { cut.keeps(@tiles[id]) }
+  }
+  claim every id, history in @histories {
+    if history.parent is some(parent) {
+      parent < id and @histories[parent].leads_to(id, history.uncut)
+    } else {
+      id == 0
+    }
+  }
 
 pub fn Tiling.new(range: Tile) -> Tiling {
   claim identical(result.range, range) and result.tiles.size == 1
 
-  Tiling { range, tiles: [range], histories: [History { parent: none }] }
+  Tiling { range, tiles: [range], histories: [History { parent: none, uncut: proof_only(range) }] }
 }
 
 // Cuts a tile in three across one of its divisible axes. It becomes the middle third, and the other
@@ -100,11 +150,15 @@ pub fn Tiling.split(edit self, id: Size, axis: Size) {
 
   thirds = @tiles[id].sides[axis].thirds() else panic("only a side with room is split")
   cut = Cut { axis, low: thirds.middle.low, high: thirds.middle.high, lower_id: @tiles.size }
-  @histories[id].cuts.push(cut)
-  @histories.grow_by(2, History { parent: id })
-
   lower = @tiles[id].with_side(axis, thirds.lower)
   upper = @tiles[id].with_side(axis, thirds.upper)
+
+  @histories[id].cuts.push(cut)
+  @histories.push(History { parent: id, uncut: proof_only(lower) })
+  @histories.push(History { parent: id, uncut: proof_only(upper) })
+  prove @histories[id].leads_to(cut.lower_id, lower)
+  prove @histories[id].leads_to(cut.lower_id + 1, upper)
+
   @tiles[id].sides[axis] = thirds.middle
   @tiles.push(lower)
   @tiles.push(upper)
@@ -115,33 +169,100 @@ pub fn Tiling.parent(self, id: Size) -> Size? { @histories[id].parent }
 
 // Returns the other tiles that touch this one, if only at a corner.
 pub fn Tiling.neighbors(self, id: Size) -> List<Size> {
-  var found = List<Size>()
-  _ = @any_touching(@tiles[id].edges(), other => {
-    if other != id { found.push(other) }
-    false
-  })
+  claim every other, tile in @tiles {
+    if other != id and tile.touches(@tiles[id]) { result.has(other) }
+  }
 
+  region = @tiles[id].edges()
+  var found = List<Size>(), waiting: List<Size> = [0]
+  spec var visited = List<Size>()
+  while waiting.pop() is some(other) {
+    invariant @has_missed_none(region, visited, waiting)
+    invariant every done in visited {
+      done < @tiles.size and if done != id and @tiles[done].meets(region) { found.has(done) }
+    }
+
+    if @visit(other, region, edit waiting) and other != id { found.push(other) }
+    spec visited = visited + [other]
+  }
+
+  proof all_are_visited(self, region, visited, @tiles.size)
   found
 }
 
-// Whether a tile that touches or overlaps a region passes a test. The region has a low and a high
-// edge for each axis, and has to meet the range.
+// Whether a tile that touches or overlaps a region passes a test. The region has to meet the range.
 pub fn Tiling.any_touching(self, region: [(F64, F64)], matches: fn(Size) -> Bool) -> Bool {
+  claim result or every id, tile in @tiles { not (tile.meets(region) and matches(id)) }
+
   var waiting: List<Size> = [0]
+  spec var visited = List<Size>()
   while waiting.pop() is some(id) {
-    var touches = true
-    for cut in @histories[id].cuts {
-      (low, high) = region[cut.axis]
-      if low <= cut.low { waiting.push(cut.lower_id) }
-      if high >= cut.high { waiting.push(cut.lower_id + 1) }
-      touches = low <= cut.high and high >= cut.low
-      if not touches { break }
+    invariant @has_missed_none(region, visited, waiting)
+    invariant every done in visited {
+      done < @tiles.size and not (@tiles[done].meets(region) and matches(done))
     }
 
-    if touches and matches(id) { return true }
+    if @visit(id, region, edit waiting) and matches(id) { return true }
+    spec visited = visited + [id]
   }
 
+  proof all_are_visited(self, region, visited, @tiles.size)
   false
+}
+
+// One step of a search for a region. Given a tile that met it before its cuts, this returns whether
+// it still does, and adds the children that did to `waiting`.
+fn Tiling.visit(self, id: Size, region: [(F64, F64)], edit waiting: List<Size>) -> Bool {
+  require id < @tiles.size
+  claim if @tiles[id].meets(region) { result }
+  claim every other in old waiting { waiting.has(other) }
+  claim every child, history in @histories {
+    if history.parent == id and history.uncut.meets(region) { waiting.has(child) }
+  }
+
+  for at, cut in @histories[id].cuts {
+    invariant every other in old waiting { waiting.has(other) }
+    invariant every done in 0..at {
+      every child, history in @histories {
+        if @histories[id].cuts[done].cuts_off(child, history.uncut)
+            and history.uncut.meets(region) {
+          waiting.has(child)
+        }
+      }
+    }
+
+    (low, high) = region[cut.axis]
+    if low <= cut.low { waiting.push(cut.lower_id) }
+    if high >= cut.high { waiting.push(cut.lower_id + 1) }
+    if not (low <= cut.high and high >= cut.low) { return false }
+  }
+
+  true
+}
+
+// Whether a search has kept track of the root, and of each child that it should follow.
+spec fn Tiling.has_missed_none(
+  self,
+  region: [(F64, F64)],
+  visited: [Size],
+  waiting: [Size],
+) -> Bool {
+  every id, history in @histories {
+    if history.uncut.meets(region)
+        and (id == 0 or (history.parent is some(parent) and visited.has(parent))) {
+      visited.has(id) or waiting.has(id)
+    }
+  }
+}
+
+// A tile is inside what its parent began as, and parents come first.
+proof fn all_are_visited(tiling: Tiling, region: [(F64, F64)], visited: [Size], count: Size) {
+  require count <= tiling.tiles.size, tiling.has_missed_none(region, visited, [])
+  claim every id in 0..count {
+    if tiling.histories[id].uncut.meets(region) { visited.has(id) }
+  }
+
+  if count > 0 { all_are_visited(tiling, region, visited, count - 1) }
 }
 
 // A center is in its own tile, so it's in the range and in no other tile.
