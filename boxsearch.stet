@@ -204,6 +204,15 @@ pub fn Search.best(self) -> Sample? {
 // counts if no box next to it is lower, and no better point is within `separation` of it in every
 // parameter. The search spends little on poor dips, so their points are rough.
 pub fn Search.dips(self, separation: Fraction = 0.05) -> List<Sample> {
+  claim identical(result.first(), @best())
+  claim every dip in result {
+    any id in 0..@request_count() {
+      identical(dip.point, @point_of(id))
+        and identical(some(dip.value), @value_of(id))
+        and dips.is_bottom(@tiling, @outcomes, id, separation)
+    }
+  }
+
   dips.find(@tiling, @outcomes, separation).map(id => @sample(id))
 }
 

@@ -17,6 +17,11 @@ pub type Outcomes {
       value.is_finite() and @best_id is some(id) and @all[id] is :value(best) and best <= value
     }
   }
+  claim if @best_id is some(id) and @all[id] is :value(best) {
+    every earlier in 0..id {
+      if @all[earlier] is :value(value) { best < value }
+    }
+  }
 
 pub fn Outcomes.new() -> Outcomes { Outcomes { all: [], best_id: none } }
 
