@@ -284,10 +284,6 @@ fn Search.split_promising(edit self) {
     invariant at == 0 or not identical(@tiling.tiles[chosen[0]], (old @tiling.tiles)[chosen[0]])
     invariant @tiling.tiles.size == old @tiling.tiles.size + 2 * at
     invariant at > 0 or identical(@tiling, old @tiling)
-    invariant identical(@tiling.range, old @tiling.range)
-    invariant every other in 0..old @tiling.tiles.size {
-      identical(@tiling.tiles[other].point(), (old @tiling.tiles)[other].point())
-    }
 
     invariant every other: Size {
       is_rightly_queued(
@@ -311,7 +307,6 @@ fn Search.rank_answered(edit self) {
   claim @unranked.is_empty()
 
   for at, id in @unranked {
-    invariant has_current_sizes(@candidates, @tiling)
     invariant every other: Size {
       is_rightly_queued(
         @tiling,

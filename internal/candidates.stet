@@ -122,8 +122,6 @@ fn lower_hull(dots: [Dot], target: F64) -> List<Size> {
 
   var hull = List<Size>()
   for at, dot in dots {
-    invariant if at == 0 { hull.is_empty() } else { hull.first() == 0 }
-
     if hull.last() is some(last) and dot.1 >= dots[last].1 { continue }
     trim_hull(edit hull, dots, dot)
     hull.push(at)

@@ -56,8 +56,6 @@ pub fn Tile.divisible_axes(self) -> List<Size> {
 
   var axes = List<Size>()
   for axis, side in @sides {
-    invariant axes.is_empty() == every done in 0..axis { @sides[done].thirds() is none }
-
     if side.thirds() is not none { axes.push(axis) }
   }
 
@@ -221,7 +219,6 @@ fn Tiling.visit(self, id: Size, region: [(F64, F64)], edit waiting: List<Size>) 
   }
 
   for at, cut in @histories[id].cuts {
-    invariant every other in old waiting { waiting.has(other) }
     invariant every done in 0..at {
       every child, history in @histories {
         if @histories[id].cuts[done].cuts_off(child, history.uncut)
