@@ -60,6 +60,12 @@ test "the search goes on after its best box gets too small to split" {
   expect_rules(search, cube(1, 0.0, 1.0), points)
 }
 
+test "the search goes on after a box's share of the range is too small for a float" {
+  search = searched(cube(1, -1e300, 1e300), 300_000, point => point[0].abs().sqrt())
+  expect search.request_count() == 300_000
+  expect search.boxes().any(box => (box.spans[0].high - box.spans[0].low) / 1e300 == 0.0)
+}
+
 table Number    | value: F64 {
   least         | -F64.max_value()
   minus_one     | -1.0

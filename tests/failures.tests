@@ -1,4 +1,4 @@
-import boxsearch { Search }
+import boxsearch { Bounds, Search }
 import ./functions { Standard, cube, distance, searched }
 
 const failures: List<F64?> = [none, F64.nan(), F64.infinity(), -F64.infinity()]
@@ -8,6 +8,14 @@ test "when everything fails there's no best point, and the range is still explor
   search = searched(cube(2, 0.0, 18.0), 81, _ => answer)
   expect search.best() is none
   expect search.boxes().all(box => box.spans.all(span => span.high - span.low == 2.0))
+}
+
+test "every parameter is explored evenly, whatever its units" {
+  widths = [9.0, 9216.0, 0.140625, 18.0]
+  search = searched(widths.map(high => Bounds { low: 0.0, high }), 9.pow(4), _ => none)
+  for box in search.boxes() {
+    expect box.spans.map(span => 9.0 * (span.high - span.low)) == widths
+  }
 }
 
 test "a box that failed is split in the end, however good the others look" {
