@@ -51,8 +51,9 @@ demo/main.stet fits a model to measurements in the same way.
 
 **Dips** are judged from the points so far. A point counts if no box that touches its own is lower,
 and no better point is within `separation` of it in every parameter. That's a fraction of each
-range, 0.05 by default. Poor dips are only roughly located, and a long narrow valley can show as
-several until it's well sampled, so treat them as starting points for a downhill search.
+range, 0.05 by default. Level ground is one dip at most, and none if it leads down anywhere. Poor
+dips are only roughly located, and a long narrow valley can show as several until it's well sampled,
+so treat them as starting points for a downhill search.
 
 **The limit on steepness** is the most that the value changes per unit of straight-line distance, in
 your parameters' own units. It has to hold across places where evaluations fail, too. The call fails
@@ -60,19 +61,38 @@ with `TooSteep` if it notices values that disprove the limit, but a wrong limit 
 The bound tightens slowly, and stays loose if a wide region fails.
 
 ## What's proved
-These hold for any bounds and any sequence of `ask` and `tell`, in the very floats that you see
-(proved.stet):
+These hold for any bounds and any sequence of `ask`, `tell` and `run`, in the very floats that you
+see. They cover the calls that return. The claims are in boxsearch.stet and proved.stet.
 - Every point within the bounds is in exactly one box, and no box reaches outside them.
 - No point is requested twice, or outside the bounds.
 - The best point is one that you gave a finite value for, and you gave none lower. There is one as
   soon as any evaluation succeeds.
 - Each request accepts exactly one answer, and a refused answer changes nothing.
+- A box that you've answered for stays in line to be split until it's too small, even if the answer
+  was a failure or came late. Each round splits one of the largest such boxes.
+- Unless its limit is 0, `ask` only returns an empty batch when every box is waiting for its answer
+  or is too small to split.
+- `run` makes as many requests as its budget, unless no point is left, and answers each one. That's
+  proved for a function that can give any series of answers.
+- Each dip is a point that you gave that value for. No path through touching boxes with values leads
+  lower without first going up, and no better point is within `separation`. The first dip is the
+  best point.
+- To go below the lower bound at any point within the bounds, the function would have to fall from a
+  value that you gave more steeply than your limit allows. That's with the distance and the fall
+  worked out in floats, and it supposes that std's `hypot` keeps the order of lengths to within one
+  float.
 
 ## What's only tested
-- That calls return without a panic, and that `ask` keeps finding points, even for extreme ranges
-  and values. The proofs cover the calls that return.
-- That the boxes chosen are those that the method defines, and that a failed box is split in the
-  end.
+- That calls return without a panic, even for extreme ranges and values. That a box's center is
+  inside it, and that its size isn't negative or a NaN, are checked at run time.
+- How a box's size is measured, and that it's only too small to split when a few floats are left in
+  it. The proofs take both from the code. So how soon a failed box is split is only tested too.
+- That the other boxes chosen in a round are those that the method defines.
+- That no dip after the first is left out or repeated, and that they're in order, against a plain
+  version in up to five parameters. So is a separation that's wider than the largest float.
+- That `hypot` keeps that order, that the bound also holds in exact arithmetic, and that it closes
+  in on the minimum.
+- That `lower_bound` accepts a limit that's right, and which wrong ones it refuses.
 - That the search finds the minimum. On Branin, six-hump camel, Goldstein-Price, Hartman 3 and 6 and
   Shekel 5 it's within 0.01% in 300 evaluations, and on Shubert in 3,500. That's on their usual
   ranges. A narrow dip in an unlucky place can take hundreds of times as many, or more.

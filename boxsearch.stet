@@ -302,6 +302,7 @@ fn Search.split_promising(edit self) {
   @unranked = chosen
 }
 
+// Makes a candidate of each tile that has been answered or split since the last round.
 fn Search.rank_answered(edit self) {
   claim identical(@tiling, old @tiling) and identical(@outcomes, old @outcomes)
   claim @unranked.is_empty()

@@ -95,7 +95,7 @@ spec fn Cut.cuts_off(self, id: Int, tile: Tile) -> Bool {
 }
 
 // Where a tile came from, and what has been cut from it since, oldest first. Together these make a
-// search tree of the tiles.
+// search tree of the tiles. `uncut` is the tile as it began.
 type History { parent: Size?, uncut: ProofOnly<Tile>, cuts: List<Cut> = [] }
 
 // Whether going through the cuts in order leads to a child that began as `tile`.
