@@ -33,6 +33,12 @@ test "level ground is one dip, and a terrace is none" {
   expect stairs.dips(0.0).map(dip => dip.value) == [0.0]
 }
 
+test "a straight slope has one dip when the budget ends partway through a round" {
+  search = searched(cube(1, 0.0, 18.0), 6, point => -point[0])
+  expect search.boxes().size > search.request_count()
+  expect search.dips() == [Sample { point: [17.0], value: -17.0 }]
+}
+
 test "there are no dips until an evaluation succeeds" {
   expect searched(cube(2, 0.0, 1.0), each(0, 50), _ => none).dips() == []
 }
