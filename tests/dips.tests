@@ -1,4 +1,4 @@
-import boxsearch { Bounds, Region, Sample }
+import boxsearch { Bounds, Region, Sample, Search }
 import math { pi }
 import ./functions { Standard, cube, distance, searched, shekel5_wells }
 
@@ -28,6 +28,7 @@ test "a smaller separation tells close dips apart" {
 }
 
 test "level ground is one dip, and a terrace is none" {
+  expect searched(cube(1, 0.0, 5.0), each(1..30), _ => 1.0).dips(0.0).size == 1
   expect searched(cube(2, 0.0, 5.0), 500, _ => 1.0).dips(0.0).size == 1
   stairs = searched(cube(2, 0.0, 5.0), 500, point => point[0].floor())
   expect stairs.dips(0.0).map(dip => dip.value) == [0.0]
@@ -37,6 +38,17 @@ test "a straight slope has one dip when the budget ends partway through a round"
   search = searched(cube(1, 0.0, 18.0), 6, point => -point[0])
   expect search.boxes().size > search.request_count()
   expect search.dips() == [Sample { point: [17.0], value: -17.0 }]
+}
+
+test "a function with one dip never shows a second, wherever the budget ends" (tip: [u8; 3]) {
+  for size in 1..=3 {
+    bottom = tip[..size].map(x => F64(x))
+    var search = Search(cube(size, 0.0, 255.0))
+    for _ in 0..100 {
+      search.run(1, point => distance(point, bottom))
+      expect search.dips().size == 1
+    }
+  }
 }
 
 test "there are no dips until an evaluation succeeds" {
@@ -81,15 +93,29 @@ fn downhill_from(boxes: [Region], start: Size) -> List<Size> {
   reached
 }
 
-fn plain_dips(boxes: [Region], bounds: [Bounds], separation: F64) -> List<Sample> {
+// Gives each box that hasn't been requested the value of the earlier box that it was part of.
+fn ground(search: Search, earlier: [Region]) -> List<Region> {
+  var boxes = search.boxes()
+  for edit box in boxes[search.request_count()..] {
+    box.value = earlier.first_where(whole => is_inside(box.center, whole))?.value
+  }
+
+  boxes
+}
+
+fn is_inside(point: [F64], box: Region) -> Bool {
+  every axis, span in box.spans { span.low <= point[axis] <= span.high }
+}
+
+fn plain_dips(boxes: [Region], requested: Size, bounds: [Bounds], separation: F64) -> List<Sample> {
   var dips = List<Sample>()
-  for id, box in boxes {
+  for id, box in boxes[..requested] {
     value = box.value else continue
     downhill = downhill_from(boxes, id)
     var is_beaten = false
     for other_id, other in boxes {
       rival = other.value else continue
-      is_near = are_near(box, other, bounds, separation)
+      is_near = other_id < requested and are_near(box, other, bounds, separation)
       if (rival, other_id) < (value, id) and (is_near or downhill.has(other_id)) {
         is_beaten = true
       }
@@ -113,15 +139,31 @@ const uneven_bounds: List<Bounds> = [
 
 test "the dips are those that a plain search of the boxes finds" (heights: [Height?; 60]) {
   for bounds in [cube(2, 0.0, 10.0)] + [1, 2, 3, 5].map(size => copy uneven_bounds[..size]) {
-    var calls = 0
-    search = searched(bounds, heights.size, _ => {
-      calls += 1
-      heights[calls - 1].map(height => F64(height))
-    })
+    var search = Search(bounds), before_round = List<Region>()
+    for height in heights {
+      if search.boxes().size == search.request_count() { before_round = search.boxes() }
+      search.run(1, _ => height.map(number => F64(number)))
+    }
 
+    boxes = ground(search, before_round)
     for separation in [0.0, 0.2, 0.45] {
-      expect search.dips(separation) == plain_dips(search.boxes(), bounds, separation)
+      expect search.dips(separation) == plain_dips(boxes, heights.size, bounds, separation)
       expect search.dips(separation).first() == search.best()
+    }
+  }
+}
+
+test "asking for points doesn't change the dips" (turns: [(Height?, Bool); 30]) {
+  for size in 1..=3 {
+    var search = Search(uneven_bounds[..size]), waiting = List<Size>()
+    for (height, is_newest_answered) in turns {
+      before = search.dips(0.0)
+      waiting += search.ask(limit: 2).map(request => request.id)
+      expect search.dips(0.0) == before
+
+      if waiting.is_empty() { continue }
+      id = waiting.remove(if is_newest_answered { waiting.size - 1 } else { 0 })
+      search.tell(id, height.map(number => F64(number)))
     }
   }
 }
