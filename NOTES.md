@@ -19,6 +19,7 @@
    its evaluation failed, until too few floats are left in it.
 6. If my limit on steepness is right, the function never goes below the lower bound.
 7. A point isn't reported as a dip if the boxes lead downhill from it, or a better point is close.
+   Asking for more points doesn't change the dips. Only answers do.
 
 ## Other rules
 - The same bounds and values give the same points. As long as each batch is answered before the next

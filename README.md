@@ -51,9 +51,11 @@ demo/main.stet fits a model to measurements in the same way.
 
 **Dips** are judged from the points so far. A point counts if no box that touches its own is lower,
 and no better point is within `separation` of it in every parameter. That's a fraction of each
-range, 0.05 by default. Level ground is one dip at most, and none if it leads down anywhere. Poor
-dips are only roughly located, and a long narrow valley can show as several until it's well sampled,
-so treat them as starting points for a downhill search.
+range, 0.05 by default. Level ground is one dip at most, and none if it leads down anywhere. A box
+with no answer yet counts as level with the one that it was cut from, so `ask` doesn't change the
+dips. A failed box is a wall, so a point beside one can be a dip, and so can one beside a request
+that's overdue. Poor dips are only roughly located, and a long narrow valley can show as several
+until it's well sampled, so treat them as starting points for a downhill search.
 
 **The limit on steepness** is the most that the value changes per unit of straight-line distance, in
 your parameters' own units. It has to hold across places where evaluations fail, too. The call fails
@@ -76,7 +78,7 @@ see. They cover the calls that return. The claims are in boxsearch.stet and prov
   proved for a function that can give any series of answers.
 - Each dip is a point that you gave that value for. No path through touching boxes with values leads
   lower without first going up, and no better point is within `separation`. The first dip is the
-  best point.
+  best point. The value that stands in for a box with no answer yet is only tested.
 - To go below the lower bound at any point within the bounds, the function would have to fall from a
   value that you gave more steeply than your limit allows. That's with the distance and the fall
   worked out in floats, and it supposes that std's `hypot` keeps the order of lengths to within one
@@ -90,6 +92,7 @@ see. They cover the calls that return. The claims are in boxsearch.stet and prov
 - That the other boxes chosen in a round are those that the method defines.
 - That no dip after the first is left out or repeated, and that they're in order, against a plain
   version in up to five parameters. So is a separation that's wider than the largest float.
+- That `ask` doesn't change the dips, and that a cone has one dip wherever the budget ends.
 - That `hypot` keeps that order, that the bound also holds in exact arithmetic, and that it closes
   in on the minimum.
 - That `lower_bound` accepts a limit that's right, and which wrong ones it refuses.

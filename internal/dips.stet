@@ -10,12 +10,13 @@ import ./tiling { Tile, Tiling }
 // Both tests are needed. A large tile on a slope has no point near it, and a small one in a narrow
 // valley may only touch tiles whose centers are up the valley's walls.
 pub fn find(tiling: Tiling, outcomes: Outcomes, separation: F64) -> List<Size> {
+  proved require outcomes.all.size <= tiling.tiles.size
   claim every id in result { is_bottom(tiling, outcomes, id, separation) }
   claim result.first() == outcomes.best_id
 
-  var bottoms = List<(F64, Size)>(), is_visited = List.filled(outcomes.all.size, false)
+  var bottoms = List<(F64, Size)>(), is_visited = List.filled(tiling.tiles.size, false)
   for id, outcome in outcomes.all {
-    invariant is_visited.size == outcomes.all.size
+    invariant is_visited.size == tiling.tiles.size
       and has_whole_levels(tiling, outcomes, is_visited)
     invariant every bottom in bottoms {
       identical(outcomes.value(bottom.1), some(bottom.0))
@@ -44,15 +45,26 @@ pub fn find(tiling: Tiling, outcomes: Outcomes, separation: F64) -> List<Size> {
       has_better_nearby(tiling, outcomes, id, value, scale * separation)
     })
 
+    prove is_beaten or is_best_nearby(tiling, outcomes, id, value, separation)
     if not is_beaten { bottoms.push((value, id)) }
   }
 
   bottoms.sorted().map(((_, id)) => id)
 }
 
+// Until a tile is answered for, it's as high as the one that it was cut from. Leaving it as a gap
+// would cut the points beside it off from the ground beyond, and make a dip of each.
+fn height(tiling: Tiling, outcomes: Outcomes, id: Size) -> F64? {
+  claim if outcomes.is_answered(id) { identical(result, outcomes.value(id)) }
+
+  outcomes.value(if outcomes.is_answered(id) { id } else { try tiling.parent(id) })
+}
+
 fn has_lower_neighbor(tiling: Tiling, outcomes: Outcomes, id: Size, value: F64) -> Bool {
   claim result or every other: Size {
-    if touch(tiling, id, other) and outcomes.value(other) is some(beside) { not (beside < value) }
+    if touch(tiling, id, other) and height(tiling, outcomes, other) is some(beside) {
+      not (beside < value)
+    }
   }
 
   claim if result {
@@ -60,22 +72,25 @@ fn has_lower_neighbor(tiling: Tiling, outcomes: Outcomes, id: Size, value: F64) 
   }
 
   tiling.any_touching(tiling.tiles[id].edges(), other => {
-    outcomes.value(other) is some(beside) and beside < value
+    height(tiling, outcomes, other) is some(beside) and beside < value
   })
 }
 
-// Marks and returns the tiles that can be reached from one without a change in value.
+// Marks and returns the tiles that can be reached from one without a change in height.
 fn visit_level(
   tiling: Tiling,
   outcomes: Outcomes,
   start: Size,
   edit is_visited: [Bool],
 ) -> List<Size> {
-  proved require is_visited.size == outcomes.all.size, outcomes.value(start) is not none
+  proved require is_visited.size == tiling.tiles.size, outcomes.value(start) is not none
   proved require has_whole_levels(tiling, outcomes, is_visited), not is_visited[start]
-  claim is_visited.size == outcomes.all.size
+  claim is_visited.size == tiling.tiles.size
   claim every id, is_marked in is_visited { is_marked == ((old is_visited)[id] or result.has(id)) }
-  claim result.has(start) and every id in result { outcomes.value(id) == outcomes.value(start) }
+  claim result.has(start) and every id in result {
+    id < tiling.tiles.size and height(tiling, outcomes, id) == outcomes.value(start)
+  }
+
   claim every id in result {
     every other: Size {
       if are_level(tiling, outcomes, id, other) { result.has(other) }
@@ -87,7 +102,7 @@ fn visit_level(
   is_visited[start] = true
   while waiting.pop() is some(id) {
     invariant level.has(start) or waiting.has(start)
-    invariant are_new_marks(outcomes, start, level + waiting, old is_visited, is_visited)
+    invariant are_new_marks(tiling, outcomes, start, level + waiting, old is_visited, is_visited)
     invariant every done in level {
       every other: Size {
         if are_level(tiling, outcomes, done, other) { is_visited[other] }
@@ -98,7 +113,7 @@ fn visit_level(
     neighbors = tiling.neighbors(id)
     for at, other in neighbors {
       invariant level.has(start) or waiting.has(start)
-      invariant are_new_marks(outcomes, start, level + waiting, old is_visited, is_visited)
+      invariant are_new_marks(tiling, outcomes, start, level + waiting, old is_visited, is_visited)
       invariant every done in level {
         every next: Size {
           if done != id and are_level(tiling, outcomes, done, next) { is_visited[next] }
@@ -106,10 +121,10 @@ fn visit_level(
       }
 
       invariant every next in neighbors[..at] {
-        if outcomes.value(next) == outcomes.value(start) { is_visited[next] }
+        if height(tiling, outcomes, next) == outcomes.value(start) { is_visited[next] }
       }
 
-      if outcomes.value(other) == outcomes.value(start) and not is_visited[other] {
+      if height(tiling, outcomes, other) == outcomes.value(start) and not is_visited[other] {
         is_visited[other] = true
         waiting.push(other)
       }
@@ -177,11 +192,11 @@ pub spec fn is_bottom(tiling: Tiling, outcomes: Outcomes, id: Size, separation: 
     and is_best_nearby(tiling, outcomes, id, value, separation)
 }
 
-// Whether some tiles all have one value, and every other value that touches them is higher.
+// Whether some tiles all have one height, and every other tile that touches them is higher.
 spec fn is_valley_floor(tiling: Tiling, outcomes: Outcomes, floor: [Size], value: F64) -> Bool {
   every id in floor {
-    outcomes.value(id) == value and every other: Size {
-      if touch(tiling, id, other) and outcomes.value(other) is some(beside) {
+    id < tiling.tiles.size and height(tiling, outcomes, id) == value and every other: Size {
+      if touch(tiling, id, other) and height(tiling, outcomes, other) is some(beside) {
         beside > value or floor.has(other)
       }
     }
@@ -229,7 +244,9 @@ spec fn touch(tiling: Tiling, id: Size, other: Size) -> Bool {
 }
 
 spec fn are_level(tiling: Tiling, outcomes: Outcomes, id: Size, other: Size) -> Bool {
-  touch(tiling, id, other) and outcomes.value(id) is some(value) and outcomes.value(other) == value
+  touch(tiling, id, other)
+    and height(tiling, outcomes, id) is some(value)
+    and height(tiling, outcomes, other) == value
 }
 
 // Whether each stretch of level ground has been visited either in full or not at all.
@@ -244,6 +261,7 @@ spec fn has_whole_levels(tiling: Tiling, outcomes: Outcomes, is_visited: [Bool])
 // Whether `ids` are just the tiles that have been marked since `before`, and are as high as
 // `start`.
 spec fn are_new_marks(
+  tiling: Tiling,
   outcomes: Outcomes,
   start: Size,
   ids: [Size],
@@ -252,7 +270,7 @@ spec fn are_new_marks(
 ) -> Bool {
   now.size == before.size
     and (every id in ids {
-      before.get(id) == false and outcomes.value(id) == outcomes.value(start)
+      before.get(id) == false and height(tiling, outcomes, id) == outcomes.value(start)
     })
     and every id, is_marked in now { is_marked == (before[id] or ids.has(id)) }
 }

@@ -30,7 +30,7 @@ pub fn Outcomes.value(self, id: Size) -> F64? {
   if @all.get(id) is some(:value(value)) { value } else { none }
 }
 
-pub spec fn Outcomes.is_answered(self, id: Int) -> Bool {
+pub fn Outcomes.is_answered(self, id: Int) -> Bool {
   0 <= id < @all.size and @all[id] is not :waiting
 }
 
