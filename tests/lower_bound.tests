@@ -56,6 +56,11 @@ test "a slope is measured along any parameter" {
   expect search.lower_bound(5.0) is some(bound) and bound <= 0.0
 }
 
+test "a large fixed parameter doesn't hide a limit that's far too low" {
+  search = searched(cube(1, 0.2, 0.4) + cube(1, 6e23, 6e23), 3, point => 5.0 * point[0])
+  expect search.lower_bound(0.001) fails TooSteep { .. }
+}
+
 test "rounding neither disproves an exact limit nor lifts the bound over the minimum" {
   offset = each(0.0, 1e6)
   search = searched(cube(1, 0.1, 0.9), each(1, 9, 100, 5000), point => {
