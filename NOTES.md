@@ -31,5 +31,6 @@
 - The search takes turns between polishing the best dip and exploring, in place of the method's
   fixed epsilon, so the best value's last digits improve in bursts.
 - A limit on steepness is only checked between each point and the best one, and the one whose box it
-  was cut from. An excess of about 1e-12 of the numbers involved is put down to rounding.
+  was cut from. An excess of about 1e-12 of the two values, or of the bounds of the parameters that
+  aren't fixed, is put down to rounding.
 - The search never stops by itself while a box can be split. The caller sets the budget.

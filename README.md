@@ -96,6 +96,7 @@ see. They cover the calls that return. The claims are in boxsearch.stet and prov
 - That `hypot` keeps that order, that the bound also holds in exact arithmetic, and that it closes
   in on the minimum.
 - That `lower_bound` accepts a limit that's right, and which wrong ones it refuses.
+- That a fixed parameter changes nothing else.
 - That the search finds the minimum. On Branin, six-hump camel, Goldstein-Price, Hartman 3 and 6 and
   Shekel 5 it's within 0.01% in 300 evaluations, and on Shubert in 3,500. That's on their usual
   ranges. A narrow dip in an unlucky place can take hundreds of times as many, or more.

@@ -24,7 +24,9 @@ TooSteep is Shown {
 // Compares each point with the best one, and with the one whose tile it was cut from. Comparing all
 // pairs would take quadratic time.
 pub fn check(tiling: Tiling, outcomes: Outcomes, limit: Steepness) fails TooSteep {
-  position_noise = tiling.range.sides.sum(side => noise * max(side.low.abs(), side.high.abs()))
+  // A fixed parameter is a constant of the function, and a large one would excuse any slope.
+  free_sides = tiling.range.sides.filter(side => side.low < side.high)
+  position_noise = free_sides.sum(side => noise * max(side.low.abs(), side.high.abs()))
   for id, tile in tiling.tiles {
     value = outcomes.value(id) else continue
     for partner in [tiling.parent(id), outcomes.best_id] {
