@@ -70,6 +70,11 @@ test "rounding neither disproves an exact limit nor lifts the bound over the min
   expect search.lower_bound(3.0) is some(bound) and bound <= offset
 }
 
+test "an exact limit is accepted when the values are too small to have all their digits" {
+  search = searched(cube(1, 0.0, 1e-300), 100, point => 1e-20 * point[0])
+  expect search.lower_bound(1e-20) is some(bound) and bound <= 0.0
+}
+
 test "the widest range gives a number for any limit" {
   search = searched(cube(2, -F64.max_value(), F64.max_value()), each(1, 20), _ => 4.0)
   expect search.lower_bound(0.0) == 4.0
