@@ -75,6 +75,15 @@ test "an exact limit is accepted when the values are too small to have all their
   expect search.lower_bound(1e-20) is some(bound) and bound <= 0.0
 }
 
+test "an exact limit is accepted at any scale of the range and of the values" {
+  width = each(1e-321, 1e-310, 1e-300, 1e-10, 1.0, 1e150)
+  slope = each(1e-320, 1e-300, 1e-20, 0.3, 1e20, 1e150)
+  search =
+    searched(cube(2, 0.0, width), 200, point => { (slope * point[0]).hypot(slope * point[1]) })
+
+  expect search.lower_bound(slope) is some(bound) and bound <= 0.0
+}
+
 test "the widest range gives a number for any limit" {
   search = searched(cube(2, -F64.max_value(), F64.max_value()), each(1, 20), _ => 4.0)
   expect search.lower_bound(0.0) == 4.0
