@@ -26,7 +26,7 @@ TooSteep is Shown {
 pub fn check(tiling: Tiling, outcomes: Outcomes, limit: Steepness) fails TooSteep {
   // A fixed parameter is a constant of the function, and a large one would excuse any slope.
   free_sides = tiling.range.sides.filter(side => side.low < side.high)
-  position_noise = free_sides.sum(side => noise * max(side.low.abs(), side.high.abs()))
+  position_noise = free_sides.sum(side => noise_in(side.low, side.high))
   for id, tile in tiling.tiles {
     value = outcomes.value(id) else continue
     for partner in [tiling.parent(id), outcomes.best_id] {
@@ -34,12 +34,15 @@ pub fn check(tiling: Tiling, outcomes: Outcomes, limit: Steepness) fails TooStee
       other_value = outcomes.value(other_id) else continue
       other = tiling.tiles[other_id]
       (rise, run) = ((value - other_value).abs(), between_centers(tile, other))
-      if rise > limit * (run + position_noise) + noise * max(value.abs(), other_value.abs()) {
+      if rise > limit * (run + position_noise) + noise_in(value, other_value) {
         fail TooSteep { slope: rise / run, from: tile.center(), to: other.center() }
       }
     }
   }
 }
+
+// Floats get no closer together below the smallest normal one, so rounding gets no smaller.
+fn noise_in(a: F64, b: F64) -> F64 { noise * max(max(a.abs(), b.abs()), F64.smallest_normal()) }
 
 // Returns the least that the function could be in any tile, or none if no value is known.
 pub fn lower_bound(tiling: Tiling, outcomes: Outcomes, limit: Steepness) -> F64? {
