@@ -72,8 +72,8 @@ see. They cover the calls that return. The claims are in boxsearch.stet and prov
 - Each request accepts exactly one answer, and a refused answer changes nothing.
 - A box that you've answered for stays in line to be split until it's too small, even if the answer
   was a failure or came late. Each round splits one of the largest such boxes.
-- Unless its limit is 0, `ask` only returns an empty batch when every box is waiting for its answer
-  or is too small to split.
+- `ask` only holds back a box's center if the batch has reached its limit. Unless that limit is 0,
+  the batch is only empty when every box is waiting for its answer or is too small to split.
 - `run` makes as many requests as its budget, unless no point is left, and answers each one. That's
   proved for a function that can give any series of answers.
 - Each dip is a point that you gave that value for. No path through touching boxes with values leads

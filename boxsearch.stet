@@ -111,6 +111,7 @@ pub fn Search.ask(edit self, limit: Size? = none) -> List<Request> {
   }
 
   claim if limit is some(most) { result.size <= most }
+  claim @has_requested_all() or limit == result.size
   claim if result.is_empty() and limit != 0 { not (old self).has_more() and not @has_more() }
 
   // Each round splits one of the largest boxes, however bad it looks, so none waits forever.
