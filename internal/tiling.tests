@@ -8,6 +8,25 @@ test "a split tile keeps its center, and its outer thirds become new tiles" {
   expect tiling.tiles[4].edges() == [(4.0, 6.0), (12.0, 18.0)]
 }
 
+type Depth = Int where 0 <= it <= 20
+
+fn tile_at(depths: [Depth]) -> Tile {
+  sides = depths.map(depth => {
+    var side = Side.whole(-1.0, 1.0)
+    for _ in 0..depth { side = side.thirds()?.middle else panic("there's room") }
+    side
+  })
+
+  Tile { sides }
+}
+
+test "a tile's size is its scaled diagonal, whichever way it's turned" (depths: [Depth; 5]) {
+  tile = tile_at(depths)
+  diagonal = tile.sides.sum(side => ((side.high - side.low) / 2.0).powi(2)).sqrt()
+  expect tile.divisible_size() is some(size) and (size - diagonal).abs() <= 1e-12 * diagonal
+  expect tile.divisible_size() == tile_at(depths.reversed()).divisible_size()
+}
+
 fn touch(a: Tile, b: Tile) -> Bool {
   for axis, side in a.sides {
     if side.high < b.sides[axis].low or b.sides[axis].high < side.low { return false }

@@ -27,6 +27,15 @@ test "a smaller separation tells close dips apart" {
   expect search.dips(separation: 0.01).map(dip => dip.point[0].round()) == [40.0, 43.0]
 }
 
+test "the separation is a twentieth of the range by default" {
+  (gap, count) = each((4.8, 1), (5.2, 2))
+  search = searched(cube(1, 0.0, 100.0), 2000, point => {
+    min((point[0] - 40.0).abs(), (point[0] - 40.0 - gap).abs() + 0.05)
+  })
+
+  expect search.dips().size == count
+}
+
 test "level ground is one dip, and a terrace is none" {
   expect searched(cube(1, 0.0, 5.0), each(1..30), _ => 1.0).dips(0.0).size == 1
   expect searched(cube(2, 0.0, 5.0), 500, _ => 1.0).dips(0.0).size == 1

@@ -1,5 +1,5 @@
 import big { Integer }
-import boxsearch { Bounds, TooSteep }
+import boxsearch { Bounds, Search, TooSteep }
 import random
 import ./functions { cube, distance, searched }
 
@@ -31,9 +31,20 @@ test "the bound closes in on the minimum, even if some evaluations fail" {
   expect search.lower_bound(1.5) is some(bound) and -1e-3 <= bound <= 0.0
 }
 
+test "evaluations that fail don't loosen a bound that's been earned" {
+  var search = Search(cube(each(1..=3), 0.0, 1.0))
+  for _ in 0..each(1..8) {
+    for request in search.ask() { search.tell(request.id, (9.0 * request.point.sum()).sin()) }
+  }
+
+  earned = search.lower_bound(16.0) else panic("an evaluation succeeded")
+  search.run(300, _ => none)
+  expect search.lower_bound(16.0) is some(bound) and bound >= earned
+}
+
 test "a limit that the values disprove is refused" {
   search = searched(cube(1, 0.0, 6.0), 3, point => 5.0 * point[0])
-  expect search.lower_bound(each(0.0, 4.999)) fails TooSteep { .. }
+  expect search.lower_bound(each(0.0, 4.999, 4.999_999_999)) fails TooSteep { .. }
   _ = search.lower_bound(1.0) catch e {
     expect "{e}" == "the slope from [3] to [1] is 5, which is over the limit"
   }
