@@ -62,6 +62,11 @@ your parameters' own units. It has to hold across places where evaluations fail,
 with `TooSteep` if it notices values that disprove the limit, but a wrong limit can go unnoticed.
 The bound tightens slowly, and stays loose if a wide region fails.
 
+**To save evaluations,** hold fixed any parameter that has no effect, since each one multiplies the
+cost several times over. Where the model doesn't work, report a failure and not a large value, which
+steers the search away from a minimum at the edge. Even so, such a minimum can take tens of
+thousands of evaluations, or more, in four or more parameters.
+
 ## What's proved
 These hold for any bounds and any sequence of `ask`, `tell` and `run`, in the very floats that you
 see. They cover the calls that return. The claims are in boxsearch.stet and proved.stet.
