@@ -72,6 +72,16 @@ test "a large fixed parameter doesn't hide a limit that's far too low" {
   expect search.lower_bound(0.001) fails TooSteep { .. }
 }
 
+test "a large free parameter doesn't hide a limit that's too low" {
+  (low, high) = each((1.8e15, 1.8e15 + 10.0), (1e10, 1e15))
+  search = searched(cube(1, 0.0, 1.0) + cube(1, low, high), 20, point => {
+    1.0 + 5.0 * (point[0] - 0.3).abs()
+  })
+
+  expect search.lower_bound(each(0.01, 4.0)) fails TooSteep { .. }
+  expect search.lower_bound(5.0) is some(bound) and bound <= 1.0
+}
+
 test "rounding neither disproves an exact limit nor lifts the bound over the minimum" {
   offset = each(0.0, 1e6)
   search = searched(cube(1, 0.1, 0.9), each(1, 9, 100, 5000), point => {
