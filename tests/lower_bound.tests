@@ -82,6 +82,29 @@ test "a large free parameter doesn't hide a limit that's too low" {
   expect search.lower_bound(5.0) is some(bound) and bound <= 1.0
 }
 
+type Finite = F64 where it.is_finite()
+
+test "a parameter in which two points agree never excuses their slope" (
+  ends: [(Finite, Finite); 2],
+) {
+  for axis in 0..=ends.size {
+    var bounds = ends.map(((a, b)) => Bounds { low: min(a, b), high: max(a, b) })
+    bounds.insert(axis, Bounds { low: 0.0, high: 1.0 })
+    search = searched(bounds, 30, point => 5.0 * point[axis])
+    expect search.lower_bound(4.999_999) fails TooSteep { .. }
+    expect search.lower_bound(5.0) is some(bound) and bound <= 0.0
+  }
+}
+
+test "rounding is allowed for in a large parameter in which two points differ" {
+  axis = each(0, 1)
+  var bounds = cube(1, 0.0, 1.0)
+  bounds.insert(axis, Bounds { low: 1e9, high: 1e9 + 1.0 })
+  search = searched(bounds, 300, point => 0.1 * point[axis] - 1e8)
+  expect search.lower_bound(0.1) succeeds
+  expect search.lower_bound(0.099) fails TooSteep { .. }
+}
+
 test "rounding neither disproves an exact limit nor lifts the bound over the minimum" {
   offset = each(0.0, 1e6)
   search = searched(cube(1, 0.1, 0.9), each(1, 9, 100, 5000), point => {
