@@ -17,8 +17,7 @@
 - **How is steepness measured?** As one number, per unit of straight-line distance in the user's own
   units. A limit for each parameter would give a tighter bound when their scales differ widely.
 - **Should the user be able to say how noisy the values are?** We only allow for rounding, so noise
-  between two close points can get a fair limit on steepness refused. And a limit is hardly checked
-  along a narrow parameter if another free one's bounds are 1e12 times its width or more.
+  between two close points can get a fair limit on steepness refused.
 - **Is minus infinity a value?** We count it as a failed evaluation.
 
 ## Rules that must always hold
@@ -44,7 +43,8 @@
 - The search takes turns between polishing the best dip and exploring, in place of the method's
   fixed epsilon, so the best value's last digits improve in bursts.
 - A limit on steepness is only checked between each point and the best one, and the one whose box it
-  was cut from. An excess of about 1e-12 of the two values, or of the bounds of the parameters that
-  aren't fixed, is put down to rounding. Two points aren't compared if the distance between them
-  overflows a float.
+  was cut from. An excess of about 1e-12 of the two values, or of the bounds of the parameters in
+  which the two points differ, is put down to rounding. So a function that loses digits by adding a
+  large parameter to a small one can get a fair limit refused. Two points aren't compared if the
+  distance between them overflows a float.
 - The search never stops by itself while a box can be split. The caller sets the budget.

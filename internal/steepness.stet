@@ -24,9 +24,6 @@ TooSteep is Shown {
 // Compares each point with the best one, and with the one whose tile it was cut from. Comparing all
 // pairs would take quadratic time.
 pub fn check(tiling: Tiling, outcomes: Outcomes, limit: Steepness) fails TooSteep {
-  // A fixed parameter is a constant of the function, and a large one would excuse any slope.
-  free_sides = tiling.range.sides.filter(side => side.low < side.high)
-  position_noise = free_sides.sum(side => noise_in(side.low, side.high))
   for id, tile in tiling.tiles {
     value = outcomes.value(id) else continue
     for partner in [tiling.parent(id), outcomes.best_id] {
@@ -34,11 +31,23 @@ pub fn check(tiling: Tiling, outcomes: Outcomes, limit: Steepness) fails TooStee
       other_value = outcomes.value(other_id) else continue
       other = tiling.tiles[other_id]
       (rise, run) = ((value - other_value).abs(), between_centers(tile, other))
+      position_noise = noise_between(tile, other, tiling.range)
       if rise > limit * (run + position_noise) + noise_in(value, other_value) {
         fail TooSteep { slope: rise / run, from: tile.center(), to: other.center() }
       }
     }
   }
+}
+
+// How far rounding may throw off the distance between two centers. A parameter in which they agree
+// is rounded alike for both, and a large one would excuse any slope.
+fn noise_between(a: Tile, b: Tile, range: Tile) -> F64 {
+  var total = 0.0
+  for axis, whole in range.sides {
+    if a.sides[axis].center != b.sides[axis].center { total += noise_in(whole.low, whole.high) }
+  }
+
+  total
 }
 
 // Floats get no closer together below the smallest normal one, so rounding gets no smaller.
