@@ -6,9 +6,7 @@
   along all of them and takes all ties, so its batches are larger.
 - **Should the search depart from the method where that's slow?** We follow it. With Shekel 5's
   range widened by up to 30% at each end, the median cost is 20,000 evaluations and the worst of 40
-  is 540,000, much as in either published form. Branin takes 140, but 900 with one more parameter
-  that has no effect, 30,000 with two and over 2 million with three, since tied boxes are all split
-  in turn. A downhill search from each dip, or favoring the smaller of two tied boxes, might help.
+  is 540,000, much as in either published form.
 - **When are two dips distinct?** We only use the points that the search asked for anyway (README.md
   has the rule). Telling a narrow valley from a row of dips would take extra evaluations.
 - **Does a dip continue across a box with no value?** A failed box is a wall, so a chance failure on
@@ -25,8 +23,9 @@
 2. I'm never asked for the same point twice.
 3. I'm never asked for a point outside my bounds.
 4. The best point is the lowest that I reported, and never one whose evaluation failed.
-5. No region is given up on: every box that I've answered for gets split sooner or later, even if
-   its evaluation failed, until too few floats are left in it.
+5. No region is given up on: every box that I've answered for gets split sooner or later, along
+   every free parameter, even if its evaluation failed or its value ties with another's, until too
+   few floats are left in it.
 6. If my limit on steepness is right, the function never goes below the lower bound.
 7. A point isn't reported as a dip if the boxes lead downhill from it, or a better point is close.
    Asking for more points doesn't change the dips. Only answers do.
@@ -39,7 +38,11 @@
 - `ask` doesn't wait for the last batch's answers. It goes on splitting the boxes that have theirs,
   so asking again and again without answering crowds the new points around the old.
 - A failed box competes with the lowest value among the boxes that touched it in the first round
-  after it was answered or last split. If there was none, it waits until it's among the largest.
+  after it was answered or last split, or in which the held parameters last changed. If there was
+  none, it waits until it's among the largest.
+- Only a cut with a value on both sides shows whether a parameter has an effect. Whenever the list
+  of those with none changes, they're held where the best point then has them.
+- A box is cut across its longest side. Of equally long ones, a held parameter's comes last.
 - The search takes turns between polishing the best dip and exploring, in place of the method's
   fixed epsilon, so the best value's last digits improve in bursts.
 - A limit on steepness is only checked between each point and the best one, and the one whose box it

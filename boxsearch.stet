@@ -5,11 +5,13 @@
 
 pub module
 
-import ./internal/candidates { Candidate, Candidates }
+import ./internal/candidates { Candidate }
 import ./internal/dips
 import ./internal/distance { distance_between, hypot_keeps_order }
+import ./internal/focus { Focus }
 import ./internal/outcomes { Outcomes }
 import ./internal/pace { Pace }
+import ./internal/queues { Queues }
 import ./internal/side { Side }
 import ./internal/steepness { least_allowed }
 import ./internal/tiling { Tile, Tiling }
@@ -63,10 +65,11 @@ pub type TooSteep = steepness.TooSteep
 pub type Search {
   tiling: Tiling,
   outcomes: Outcomes = Outcomes(),
-  candidates: Candidates = Candidates(),
-  unranked: List<Size> = [],  // The answered tiles that become candidates in the next round.
-  splits_by_axis: List<Size>,
+  candidates: Queues = Queues(),
+  unranked: List<Size> = [],   // The answered tiles that become candidates in the next round.
+  splits_by_axis: List<Size>,  // Only counts the focus, so that repeats elsewhere don't steer it.
   pace: Pace,
+  focus: Focus,
 }
   claim @outcomes.all.size <= @tiling.tiles.size
   // No box is given up on, whatever its answer was and whenever that came.
@@ -95,6 +98,7 @@ pub fn Search.new(bounds: [Bounds]) -> Search fails InvalidBounds {
     tiling: Tiling(whole),
     splits_by_axis: List.filled(bounds.size, 0),
     pace: Pace(whole.divisible_axes().size),
+    focus: Focus(bounds.size),
   }
 }
 
@@ -164,6 +168,7 @@ pub fn Search.tell(edit self, id: Size, value: F64?) fails UnexpectedAnswer {
   if @outcomes.all[id] is not :waiting { fail :already_answered(id) }
 
   @outcomes.record(id, value)
+  @focus.observe(@tiling, @outcomes, id)
   @unranked.push(id)
 }
 
@@ -279,11 +284,15 @@ fn Search.split_promising(edit self) {
   @rank_answered()
   target = @pace.next_target(@outcomes)
   chosen = @candidates.take_promising(target)
-  prove if chosen.first() is some(first) { (old self).is_largest(first) }
+  prove chosen.is_empty() or any id in chosen { (old self).is_largest(id) }
   for at, id in chosen {
     invariant has_current_sizes(@candidates, @tiling)
-    invariant at == 0 or not identical(@tiling.tiles[chosen[0]], (old @tiling.tiles)[chosen[0]])
     invariant @tiling.tiles.size == old @tiling.tiles.size + 2 * at
+    invariant every place, other in chosen {
+      other < old @tiling.tiles.size
+        and identical(@tiling.tiles[other], (old @tiling.tiles)[other]) == (place >= at)
+    }
+
     invariant at > 0 or identical(@tiling, old @tiling)
 
     invariant every other: Size {
@@ -295,12 +304,27 @@ fn Search.split_promising(edit self) {
       )
     }
 
-    axis = axis_to_split(@tiling.tiles[id], @splits_by_axis)
+    axis = axis_to_split(@tiling.tiles[id], @focus, @splits_by_axis)
+    if @focus.crosses(@tiling.tiles[id]) { @splits_by_axis[axis] += 1 }
     @tiling.split(id, axis)
-    @splits_by_axis[axis] += 1
   }
 
   @unranked = chosen
+}
+
+// Has every answered tile ranked afresh, since it may now belong in the other queue.
+fn Search.unrank_all(edit self) {
+  claim identical(@tiling, old @tiling) and identical(@outcomes, old @outcomes)
+
+  @candidates = Queues()
+  @unranked.clear()
+  for id in 0..@outcomes.all.size {
+    invariant every other: Size {
+      @unranked.count_of(other) == if other < id and @outcomes.is_answered(other) { 1 } else { 0 }
+    }
+
+    if @outcomes.is_answered(id) { @unranked.push(id) }
+  }
 }
 
 // Makes a candidate of each tile that has been answered or split since the last round.
@@ -308,6 +332,7 @@ fn Search.rank_answered(edit self) {
   claim identical(@tiling, old @tiling) and identical(@outcomes, old @outcomes)
   claim @unranked.is_empty()
 
+  if @focus.update(@tiling, @outcomes) { @unrank_all() }
   for at, id in @unranked {
     invariant every other: Size {
       is_rightly_queued(
@@ -320,7 +345,7 @@ fn Search.rank_answered(edit self) {
 
     size = @tiling.tiles[id].divisible_size() else continue
     value = @outcomes.value(id) else stand_in(@tiling, @outcomes, id)
-    @candidates.add(Candidate { id, size, value })
+    @candidates.add(Candidate { id, size, value }, @focus.crosses(@tiling.tiles[id]))
   }
 
   @unranked.clear()
@@ -332,9 +357,12 @@ fn stand_in(tiling: Tiling, outcomes: Outcomes, id: Size) -> F64 {
   tiling.neighbors(id).filter_map(other => outcomes.value(other)).min() else F64.infinity()
 }
 
-// Picks the longest side. A tie goes to the parameter that the whole search has split least.
-fn axis_to_split(tile: Tile, splits_by_axis: [Size]) -> Size {
-  tile.divisible_axes().min_by(axis => (tile.sides[axis].depth, splits_by_axis[axis]))
+// Picks the longest side. A tie goes to a parameter that the focus doesn't hold, and then to the
+// one that has been split least. A held one can't be skipped: that would make ever more long, thin
+// boxes, which would all count as larger than one that's waiting to be explored.
+fn axis_to_split(tile: Tile, focus: Focus, splits_by_axis: [Size]) -> Size {
+  axes = tile.divisible_axes()
+  axes.min_by(axis => (tile.sides[axis].depth, focus.holds(axis), splits_by_axis[axis]))
     else panic("a candidate has a side that can be cut")
 }
 
@@ -405,7 +433,7 @@ spec fn is_rightly_queued(tiling: Tiling, outcomes: Outcomes, id: Int, times: In
   times == 1 or (times == 0 and tiling.tiles.get(id) is some(tile) and not tile.is_divisible())
 }
 
-spec fn has_current_sizes(candidates: Candidates, tiling: Tiling) -> Bool {
+spec fn has_current_sizes(candidates: Queues, tiling: Tiling) -> Bool {
   every candidate: Candidate {
     if candidates.has(candidate) {
       tiling.tiles.get(candidate.id) is some(tile)

@@ -1,0 +1,47 @@
+// Keeps the candidates that the focus crosses apart from the others. Each round chooses from both.
+
+import ./candidates { Candidate, Candidates }
+
+pub type Queues { focused: Candidates, others: Candidates }
+
+pub spec fn Queues.has(self, candidate: Candidate) -> Bool {
+  @focused.has(candidate) or @others.has(candidate)
+}
+
+pub spec fn Queues.count_of(self, id: Int) -> Int {
+  claim result >= 0
+  claim every candidate: Candidate {
+    if @has(candidate) and candidate.id == id { result > 0 }
+  }
+
+  claim if result > 0 {
+    any candidate: Candidate { @has(candidate) and candidate.id == id }
+  }
+
+  @focused.count_of(id) + @others.count_of(id)
+}
+
+pub fn Queues.new() -> Queues { Queues { focused: Candidates(), others: Candidates() } }
+
+pub fn Queues.add(edit self, candidate: Candidate, is_focused: Bool) {
+  if is_focused { @focused.add(candidate) } else { @others.add(candidate) }
+}
+
+// Removes and returns the candidates to split next. One of the largest is always among them.
+pub fn Queues.take_promising(edit self, target: F64) -> List<Size> {
+  claim every id: Size {
+    @count_of(id) + result.count_of(id) == (old self).count_of(id)
+  }
+
+  claim if result.is_empty() {
+    every id: Size { (old self).count_of(id) == 0 }
+  } else {
+    any largest: Candidate {
+      (old self).has(largest) and result.has(largest.id) and every other: Candidate {
+        if (old self).has(other) { other.size <= largest.size }
+      }
+    }
+  }
+
+  @focused.take_promising(target) + @others.take_promising(target)
+}
