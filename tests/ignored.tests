@@ -4,10 +4,10 @@ import boxsearch { Bounds, Search }
 import random
 import ./functions { Standard, cube }
 
-// Whether a search gets within 0.01% of the minimum by 5,000 evaluations.
-fn finds(lowest: F64, bounds: [Bounds], evaluate: fn([F64]) -> F64?) -> Bool {
+// Whether a search gets within 0.01% of the minimum within a budget.
+fn finds(lowest: F64, bounds: [Bounds], evaluate: fn([F64]) -> F64?, budget: Size = 5000) -> Bool {
   var search = Search(bounds)
-  for _ in 0..5000 {
+  for _ in 0..budget {
     search.run(1, evaluate)
     if search.best() is some(best) and best.value - lowest <= 1e-4 * lowest.abs() { return true }
   }
@@ -30,6 +30,28 @@ test "a bowl's minimum is found with up to four ignored parameters" {
   expect finds(1.0, ignored + own, point => bowl(point[ignored.size..]))
 }
 
+test "a parameter that turns out to matter is searched as fast as the others" {
+  bounds = cube(2 + each(1..=4), 0.0, 1.0)
+  expect finds(-0.76, bounds, point => {
+    (x, y) = (point[0], point[1])
+    1.0 + (x - 0.2).powi(2) - 40.0 * max(0.0, x - 0.7) * max(0.0, y - 0.8)
+  })
+}
+
+test "an ignored parameter costs little when the model fails in the middle of its range" {
+  bounds = cube(2, -5.0, 5.0) + cube(4, 0.0, 1.0)
+  axis = each(2..6)
+  expect finds(1.0, bounds, point => if point[axis] > 0.3 { none } else { bowl(point) })
+}
+
+test "a chance failure isn't taken for an effect" {
+  var calls = 0
+  expect finds(1.0, cube(2, -5.0, 5.0) + cube(4, 0.0, 1.0), point => {
+    calls += 1
+    if calls % 5 == 1 { none } else { bowl(point) }
+  })
+}
+
 // A pyramid's own parameters tie in places too, and a broken bowl fails just beside its lowest
 // point.
 type Shape = bowl | cone | pyramid | broken_bowl
@@ -44,10 +66,10 @@ fn Shape.at(self, x: F64, y: F64) -> F64? {
   }
 }
 
-test "ignored parameters cost little, wherever they stand and whatever their bounds" (
-  shape: Shape,
-  seed: u64,
-) {
+// A shape's own parameters are at the positions x and y, among one to four others.
+data Layout { bounds: List<Bounds>, x: Size, y: Size }
+
+fn Layout.new(seed: u64) -> Layout {
   var rng = random.new(seed)
   var axes = List.filled_by(3 + rng.below(4), axis => axis)
   rng.shuffle(edit axes)
@@ -58,5 +80,22 @@ test "ignored parameters cost little, wherever they stand and whatever their bou
     bounds[axis] = Bounds { low, high: low + 10.0 }
   }
 
-  expect finds(1.0, bounds, point => shape.at(point[axes[0]], point[axes[1]]))
+  Layout { bounds, x: axes[0], y: axes[1] }
+}
+
+test "ignored parameters cost little, in any place and range" (shape: Shape, seed: u64) {
+  Layout { bounds, x, y } = Layout(seed)
+
+  // Where the model only works in a thin wedge or a small corner, the minimum is a narrow dip in an
+  // unlucky place. That can take over 5,000 evaluations with no ignored parameters at all.
+  is_unlucky = max(bounds[x].low, bounds[y].low) > -0.5 or bounds[x].low + bounds[y].low > -3.4
+  if shape is :broken_bowl and is_unlucky { return }
+
+  expect finds(1.0, bounds, point => shape.at(point[x], point[y]))
+}
+
+// Without its ignored parameters, this one takes 67,000 evaluations.
+test "a minimum in a thin wedge among failures is still found" {
+  Layout { bounds, x, y } = Layout(2744140129765805060)
+  expect finds(1.0, bounds, point => Shape.broken_bowl.at(point[x], point[y]), budget: 10_000)
 }

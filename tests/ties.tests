@@ -46,6 +46,12 @@ test "a small well is found in level ground" {
   expect search.best() is some(best) and best.value <= 0.01
 }
 
+test "level ground is explored evenly" {
+  size = each(1..=3)
+  search = searched(cube(size, -9.0, 9.0), 9.pow(size), _ => 1.0)
+  expect search.boxes().all(box => box.spans.all(span => span.high - span.low == 2.0))
+}
+
 // Functions of three parameters, which all ignore the first.
 type Ground = level | trough | stairs | cliff | corner
 
@@ -63,7 +69,11 @@ fn Ground.at(self, point: [F64]) -> F64? {
 test "every box is split along every parameter, even if its value ties" {
   ground = each(Ground.all)
   search = searched(cube(3, 0.0, 1.0), 20_000, point => ground.at(point))
-  expect search.boxes().all(box => box.spans.all(span => span.high - span.low < 0.12))
+  for box in search.boxes() {
+    widths = box.spans.map(span => span.high - span.low).sorted()
+    expect widths[2] < 0.12
+    expect widths[2] <= 3.0 * widths[0] + 1e-14
+  }
 }
 
 test "ties don't make the points depend on the batches or the answers' order" (seed: u64) {
