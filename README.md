@@ -64,17 +64,19 @@ The bound tightens slowly, and stays loose if a wide region fails.
 
 **Ties.** The search follows Jones's revision of 2001, except where values tie exactly. Of two tied
 boxes of one size, the one that was requested first is split first. If every cut across a parameter
-has left the value just as it was, while another parameter has changed it, the search focuses on one
-cross-section, where that parameter is held still. Each round then chooses once among the boxes on
-that cross-section, and once among all the others. So the parameter isn't dropped: every box is
-still cut across it in turn, and it's no longer held once any cut shows that it matters.
+has left the value just as it was, the search focuses on one cross-section, where that parameter is
+held still. Each round then chooses once among the boxes on that cross-section, and once among all
+the others. So the parameter isn't dropped: every box is still cut across it in turn, and it's no
+longer held once any cut shows that it matters. Ground that's level in every parameter is explored
+evenly.
 
 **A parameter with no effect** needn't be named. Branin, six-hump camel, Goldstein-Price and a plain
-bowl take 85 to 200 evaluations to get within 0.01%. They take 220 to 850 with one ignored parameter,
-and 500 to 1,600 with four. Holding it fixed is still cheaper, and gives a tighter lower bound and
-better dips, since one dip can show at several places along it. A parameter that has changed the
+bowl take 85 to 200 evaluations to get within 0.01%. They take about 230 to 850 with one ignored
+parameter, and 500 to 1,600 with four. Fixing it is still cheaper, and gives a tighter lower bound
+and better dips, since one dip can show at several places along it. A parameter that has changed the
 value anywhere, if only by noise or rounding, is searched like any other. That can be slow if it has
-no effect near the minimum.
+no effect near the minimum. And until some value stands out from level ground or from failures,
+each free parameter multiplies the cost of finding one, whether it's ignored or not.
 
 **Where the model doesn't work,** report a failure and not a large value, which steers the search
 away from a minimum at the edge. Even so, such a minimum can take tens of thousands of evaluations,

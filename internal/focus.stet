@@ -29,17 +29,16 @@ pub fn Focus.observe(edit self, tiling: Tiling, outcomes: Outcomes, id: Size) {
   }
 }
 
-// Brings the focus up to date, and returns whether it changed. That happens at most twice for each
-// parameter: when it's first held, and if it turns out to matter.
+// Brings the focus up to date, and returns whether it changed. That's rare, since a parameter's
+// effect only changes twice at most.
 pub fn Focus.update(edit self, tiling: Tiling, outcomes: Outcomes) -> Bool {
-  // While all the ground is level, there's no better course than to explore it evenly.
-  if not @effects.has(:matters) { return false }
-
   var idle = List<Size>()
   for axis, effect in @effects {
     if effect is :only_ties { idle.push(axis) }
   }
 
+  // If all the ground is level, there's no better course than to explore it evenly.
+  if idle == tiling.range.divisible_axes() { idle.clear() }
   if idle == @held.map(((axis, _)) => axis) { return false }
 
   // The model may fail in the middle of the range, but it's known to work at the best point.
