@@ -1,22 +1,7 @@
 # Notes
 
 ## Open questions about the spec
-- **Which form of the method?** This is Jones's revision of 2001, which cuts a box along one of its
-  longest sides at a time, and takes one box of each size in a round. The original of 1993 cuts
-  along all of them and takes all ties, so its batches are larger.
-- **Should the search depart from the method where that's slow?** We follow it. With Shekel 5's
-  range widened by up to 30% at each end, the median cost is 20,000 evaluations and the worst of 40
-  is 540,000, much as in either published form.
-- **When are two dips distinct?** We only use the points that the search asked for anyway (README.md
-  has the rule). Telling a narrow valley from a row of dips would take extra evaluations.
-- **Does a dip continue across a box with no value?** A failed box is a wall, so a chance failure on
-  a slope can make a false dip, as can an overdue answer until it comes. Looking across such boxes
-  would hide real dips at the edge of where a model works.
-- **How is steepness measured?** As one number, per unit of straight-line distance in the user's own
-  units. A limit for each parameter would give a tighter bound when their scales differ widely.
-- **Should the user be able to say how noisy the values are?** We only allow for rounding, so noise
-  between two close points can get a fair limit on steepness refused.
-- **Is minus infinity a value?** We count it as a failed evaluation.
+None.
 
 ## Rules that must always hold
 1. The boxes cover my whole range and nothing else, and no two of them overlap.
@@ -29,10 +14,13 @@
 6. If my limit on steepness is right, the function never goes below the lower bound.
 7. A point isn't reported as a dip if the boxes lead downhill from it, or a better point is close.
    Asking for more points doesn't change the dips. Only answers do.
+8. The same bounds and values give the same points. As long as each batch is answered before the
+   next is asked for, neither the batches' limits nor the order of the answers changes them.
+9. The size of a parameter in which two points agree never excuses the slope between them.
 
 ## Other rules
-- The same bounds and values give the same points. As long as each batch is answered before the next
-  is asked for, neither the batches' limits nor the order of the answers changes them.
+- The method is Jones's revision of 2001, apart from ties, even where a narrow dip in an unlucky
+  place makes it slow.
 - Of two points with the same value, the one that was requested first is the better.
 - A box's size is measured with each parameter's range scaled to 1.
 - `ask` doesn't wait for the last batch's answers. It goes on splitting the boxes that have theirs,

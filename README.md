@@ -41,7 +41,7 @@ demo/main.stet fits a model to measurements in the same way.
 |-|-|
 | `Search(bounds)` | Starts a search. It fails if a parameter's bounds are reversed or aren't finite. Equal bounds hold a parameter fixed. |
 | `ask(limit)` | Returns the next batch of requests. The limit is optional. The batch is empty if every box is waiting for its answer or too small to split. |
-| `tell(id, value)` | Answers a request, once and in any order. None, a NaN or an infinity means that the evaluation failed. Answer every request, since its box isn't split until you do. |
+| `tell(id, value)` | Answers a request, once and in any order. None, a NaN or an infinity of either sign means that the evaluation failed. Answer every request, since its box isn't split until you do. |
 | `run(budget, point => …)` | Asks and tells for you, one point at a time. Call it again to go on. |
 | `request_count()` | Says how many points have been requested. |
 | `best()` | Returns the lowest point and its value, or none if nothing has succeeded. |
@@ -57,10 +57,11 @@ dips. A failed box is a wall, so a point beside one can be a dip, and so can one
 that's overdue. Poor dips are only roughly located, and a long narrow valley can show as several
 until it's well sampled, so treat them as starting points for a downhill search.
 
-**The limit on steepness** is the most that the value changes per unit of straight-line distance, in
-your parameters' own units. It has to hold across places where evaluations fail, too. The call fails
-with `TooSteep` if it notices values that disprove the limit, but a wrong limit can go unnoticed.
-The bound tightens slowly, and stays loose if a wide region fails.
+**The limit on steepness** is one number: the most that the value changes per unit of straight-line
+distance, in your parameters' own units. It has to hold across places where evaluations fail, too.
+The call fails with `TooSteep` if it notices values that disprove the limit, but a wrong limit can
+go unnoticed. Only rounding is allowed for, and there's no setting for noise, so noisy values can
+get a fair limit refused. The bound tightens slowly, and stays loose if a wide region fails.
 
 **Ties.** The search follows Jones's revision of 2001, except where values tie exactly. Of two tied
 boxes of one size, the one that was requested first is split first. If every cut across a parameter
@@ -109,13 +110,17 @@ see. They cover the calls that return. The claims are in boxsearch.stet and prov
   inside it, and that its size isn't negative or a NaN, are checked at run time.
 - How a box's size is measured, and that it's only too small to split when a few floats are left in
   it. The proofs take both from the code. So how soon a failed box is split is only tested too.
-- That the other boxes chosen in a round are those that the method defines.
+- That the other boxes chosen in a round are those that the method defines, and that the rule for
+  ties changes no point of a search that has no ties or failures.
+- What ignored parameters cost, and that boxes are split along every free parameter when values tie.
+- That the points don't depend on the batches' limits or the order of the answers within a batch.
 - That no dip after the first is left out or repeated, and that they're in order, against a plain
   version in up to five parameters. So is a separation that's wider than the largest float.
 - That `ask` doesn't change the dips, and that a cone has one dip wherever the budget ends.
 - That `hypot` keeps that order, that the bound also holds in exact arithmetic, and that it closes
   in on the minimum.
-- That `lower_bound` accepts a limit that's right, and which wrong ones it refuses.
+- That `lower_bound` accepts a limit that's right, and which wrong ones it refuses, however large
+  the parameters in which two points agree.
 - That a fixed parameter changes nothing else.
 - That the search finds the minimum. On Branin, six-hump camel, Goldstein-Price, Hartman 3 and 6 and
   Shekel 5 it's within 0.01% in 300 evaluations, and on Shubert in 3,500. That's on their usual

@@ -60,6 +60,12 @@ test "a function with one dip never shows a second, wherever the budget ends" (t
   }
 }
 
+test "a failed box is a wall between two dips" {
+  search = searched(cube(1, 0.0, 18.0), 3, point => if point[0] == 9.0 { none } else { -point[0] })
+  expect search.dips()
+    == [Sample { point: [15.0], value: -15.0 }, Sample { point: [3.0], value: -3.0 }]
+}
+
 test "there are no dips until an evaluation succeeds" {
   expect searched(cube(2, 0.0, 1.0), each(0, 50), _ => none).dips() == []
 }
