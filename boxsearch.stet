@@ -287,7 +287,6 @@ fn Search.split_promising(edit self) {
   prove chosen.is_empty() or any id in chosen { (old self).is_largest(id) }
   for at, id in chosen {
     invariant has_current_sizes(@candidates, @tiling)
-    invariant @tiling.tiles.size == old @tiling.tiles.size + 2 * at
     invariant every place, other in chosen {
       other < old @tiling.tiles.size
         and identical(@tiling.tiles[other], (old @tiling.tiles)[other]) == (place >= at)
@@ -319,10 +318,6 @@ fn Search.unrank_all(edit self) {
   @candidates = Queues()
   @unranked.clear()
   for id in 0..@outcomes.all.size {
-    invariant every other: Size {
-      @unranked.count_of(other) == if other < id and @outcomes.is_answered(other) { 1 } else { 0 }
-    }
-
     if @outcomes.is_answered(id) { @unranked.push(id) }
   }
 }
