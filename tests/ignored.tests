@@ -102,9 +102,8 @@ test "a minimum in a thin wedge among failures is still found" {
 
 test "ignored parameters are noticed while the others have only led to failures" {
   own: List<Bounds> = [Bounds { low: -1.35, high: 8.65 }, Bounds { low: -0.7, high: 9.3 }]
-  expect finds(
-    1.0,
-    own + cube(each(1..=3), 0.0, 1.0),
-    point => Shape.broken_bowl.at(point[0], point[1]),
-  )
+  bounds = own + cube(each(1..=4), 0.0, 1.0)
+
+  // Thousands of evaluations fail before the first one succeeds.
+  expect finds(1.0, bounds, point => Shape.broken_bowl.at(point[0], point[1]), budget: 6000)
 }
