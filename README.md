@@ -63,12 +63,12 @@ The call fails with `TooSteep` if it notices values that disprove the limit, but
 go unnoticed. Only rounding is allowed for, and there's no setting for noise, so noisy values can
 get a fair limit refused. The bound tightens slowly, and stays loose if a wide region fails.
 
-**Ties.** The search follows Jones's revision of 2001, except where values tie exactly. Of two tied
-boxes of one size, the one that was requested first is split first. If every cut across a parameter
-has left the value just as it was, the search focuses on one cross-section, where that parameter is
-held still. Each round then chooses once among the boxes on that cross-section, and once among all
-the others. So the parameter isn't dropped: every box is still cut across it in turn, and it's no
-longer held once any cut shows that it matters. Ground that's level in every parameter is explored
+**Ties.** The search follows Jones's revision of 2001, except where values tie exactly. If every cut
+across a parameter has left the value just as it was, the search focuses on one cross-section, where
+that parameter is held still. Each round then chooses once among the boxes on that cross-section,
+and once among all the others. So the parameter isn't dropped: every box is still cut across it in
+turn, and it's no longer held once any cut shows that it matters. In each choice, a tie goes to the
+larger box, and then to the earlier request. Ground that's level in every parameter is explored
 evenly.
 
 **A parameter with no effect** needn't be named. Branin, six-hump camel, Goldstein-Price and a plain
