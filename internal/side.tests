@@ -33,5 +33,13 @@ test "cutting only stops when a few floats are left" (a: F64, b: F64, turns: [u8
     side = [thirds.lower, thirds.middle, thirds.upper][turns[side.depth % 7] % 3]
   }
 
-  expect side.high.ordered_bits() - side.low.ordered_bits() <= 8
+  // Here a third of a side is subnormal, and is rounded to half a float's step before it's added.
+  is_rounded_twice = 2.0 <= side.center.abs() / F64.smallest_normal() < 4.0
+  expect side.high.ordered_bits() - side.low.ordered_bits() <= if is_rounded_twice { 10 } else { 8 }
+}
+
+test "cutting stops with ten floats left where a third is rounded twice" {
+  var side = Side.whole(-2.5872744842909882e-216, -4.996286392885602e-308)
+  while side.thirds() is some(thirds) { side = thirds.upper }
+  expect side.high.ordered_bits() - side.low.ordered_bits() == 10
 }
