@@ -1,22 +1,32 @@
 # Notes
 
 ## Open questions about the spec
-None.
+- A descent can start from an earlier one's lowest point, and leave it. Is that point still a dip, as
+  a lowest point, or replaced, as a start? For now a point that any descent has left is no dip.
+  Otherwise every `follow` at a small separation would start from it again.
 
 ## Rules that must always hold
 1. The boxes cover my whole range and nothing else, and no two of them overlap.
-2. I'm never asked for the same point twice.
+2. I'm never asked for the same point twice, whether a box or a descent needs it.
 3. I'm never asked for a point outside my bounds.
 4. The best point is the lowest that I reported, and never one whose evaluation failed.
 5. No region is given up on: every box that I've answered for gets split sooner or later, along
    every free parameter, even if its evaluation failed or its value ties with another's, until too
    few floats are left in it.
-6. If my limit on steepness is right, the function never goes below the lower bound.
-7. A point isn't reported as a dip if the boxes lead downhill from it, or a better point is close.
-   Asking for more points doesn't change the dips. Only answers do.
-8. The same bounds and values give the same points. As long as each batch is answered before the
-   next is asked for, neither the batches' limits nor the order of the answers changes them.
+6. If my limit on steepness is right, the function never goes below the lower bound. Right or
+   wrong, the bound is never above the best value.
+7. A point isn't reported as a dip if a better point of either kind is close. Nor is it if the boxes
+   lead downhill from it, unless it's a descent's lowest point. Asking for more points doesn't
+   change the dips. Only answers do, and an answer that's reused counts as one.
+8. The same bounds and values give the same points, if I follow the dips after the same requests. As
+   long as each batch is answered before the next is asked for, neither the batches' limits nor the
+   order of the answers changes them.
 9. The size of a parameter in which two points agree never excuses the slope between them.
+10. Every descent ends within its allowance once its requests are answered, whatever the answers,
+    and never ends higher than it began. It's only called settled if the points one tolerance up and
+    down from its lowest, in each free parameter, have all been answered, and none is lower.
+11. Descents don't steer the boxes. If I answer each batch before asking again, the same boxes are
+    cut in the same order as without them.
 
 ## Other rules
 - The method is Jones's revision of 2001, apart from ties, even where a narrow dip in an unlucky
@@ -33,9 +43,15 @@ None.
 - A box is cut across its longest side. Of equally long ones, a held parameter's comes last.
 - The search takes turns between polishing the best dip and exploring, in place of the method's
   fixed epsilon, so the best value's last digits improve in bursts.
-- A limit on steepness is only checked between each point and the best one, and the one whose box it
-  was cut from. An excess of about 1e-12 of the two values, or of the bounds of the parameters in
-  which the two points differ, is put down to rounding. So a function that loses digits by adding a
-  large parameter to a small one can get a fair limit refused. Two points aren't compared if the
-  distance between them overflows a float.
+- A limit on steepness is only checked between each point of either kind and the best one, and
+  between a box's center and that of the box it was cut from. An excess of about 1e-12 of the two
+  values, or of the bounds of the parameters in which the two points differ, is put down to
+  rounding. So a function that loses digits by adding a large parameter to a small one can get a
+  fair limit refused. Two points aren't compared if the distance between them overflows a float.
 - The search never stops by itself while a box can be split. The caller sets the budget.
+- Points that a limit held back make a batch of their own. A limit of 0 holds back a whole batch.
+- A descent has one request out at a time. If several need the same new point, it counts against the
+  one that was started first. A descent that has run out stays so, whatever is answered later.
+- A descent's first steps are about a quarter of the box that its start is in, so on coarse boxes it
+  can end in a neighboring dip that's lower.
+- Where a tolerance is too fine to change a parameter's float, a descent checks the next float.
