@@ -5,16 +5,12 @@
 
 pub module
 
-import ./internal/candidates { Candidate }
 import ./internal/dips
 import ./internal/distance { distance_between, hypot_keeps_order }
-import ./internal/focus { Focus }
-import ./internal/outcomes { Outcomes }
-import ./internal/pace { Pace }
-import ./internal/queues { Queues }
+import ./internal/division { Division }
 import ./internal/side { Side }
 import ./internal/steepness { least_allowed }
-import ./internal/tiling { Tile, Tiling }
+import ./internal/tiling { Tile }
 
 // One parameter's range, with both ends included. Equal ends hold the parameter fixed.
 pub data Bounds { low: F64, high: F64 }
@@ -62,21 +58,7 @@ UnexpectedAnswer is Shown {
 // Two points, `from` and `to`, and the `slope` between them, which is over the limit on steepness.
 pub type TooSteep = steepness.TooSteep
 
-pub type Search {
-  tiling: Tiling,
-  outcomes: Outcomes = Outcomes(),
-  candidates: Queues = Queues(),
-  unranked: List<Size> = [],   // The answered tiles that become candidates in the next round.
-  splits_by_axis: List<Size>,  // Only counts the focus, so that repeats elsewhere don't steer it.
-  pace: Pace,
-  focus: Focus,
-}
-  claim @outcomes.all.size <= @tiling.tiles.size
-  // No box is given up on, whatever its answer was and whenever that came.
-  claim every id: Size {
-    is_rightly_queued(@tiling, @outcomes, id, @candidates.count_of(id) + @unranked.count_of(id))
-  }
-  claim has_current_sizes(@candidates, @tiling)
+pub type Search { division: Division }
 
 pub fn Search.new(bounds: [Bounds]) -> Search fails InvalidBounds {
   claim succeeds == every range in bounds {
@@ -94,12 +76,7 @@ pub fn Search.new(bounds: [Bounds]) -> Search fails InvalidBounds {
   }
 
   whole = Tile { sides: bounds.map(range => Side.whole(range.low, range.high)) }
-  Search {
-    tiling: Tiling(whole),
-    splits_by_axis: List.filled(bounds.size, 0),
-    pace: Pace(whole.divisible_axes().size),
-    focus: Focus(bounds.size),
-  }
+  Search { division: Division(whole) }
 }
 
 fn Bounds.is_valid(self) -> Bool { @low.is_finite() and @high.is_finite() and @low <= @high }
@@ -130,14 +107,14 @@ pub fn Search.ask(edit self, limit: Size? = none) -> List<Request> {
       and every earlier in 0..request.id { @point_of(earlier) != request.point }
   }
 
-  if @request_count() == @tiling.tiles.size { @split_promising() }
+  if @request_count() == @division.tiling.tiles.size { @division.split_promising() }
 
-  proof tiling.centers_are_distinct(@tiling)
-  ready = @tiling.tiles.size - @request_count()
+  proof tiling.centers_are_distinct(@division.tiling)
+  ready = @division.tiling.tiles.size - @request_count()
   var batch = List<Request>()
   for _ in 0..min(ready, limit else ready) {
-    id = @outcomes.open()
-    batch.push(Request { id, point: @tiling.tiles[id].center() })
+    id = @division.open()
+    batch.push(Request { id, point: @division.tiling.tiles[id].center() })
   }
 
   batch
@@ -165,11 +142,9 @@ pub fn Search.tell(edit self, id: Size, value: F64?) fails UnexpectedAnswer {
   }
 
   if id >= @request_count() { fail :never_requested(id) }
-  if @outcomes.all[id] is not :waiting { fail :already_answered(id) }
+  if @division.outcomes.all[id] is not :waiting { fail :already_answered(id) }
 
-  @outcomes.record(id, value)
-  @focus.observe(@tiling, @outcomes, id)
-  @unranked.push(id)
+  @division.record(id, value)
 }
 
 // Asks for points and evaluates them one by one, until it has done `budget` more or none are left.
@@ -189,7 +164,7 @@ pub fn Search.run(edit self, budget: Size, evaluate: fn([F64]) -> F64?) {
 }
 
 // How many points have been requested, whether or not they've been answered.
-pub fn Search.request_count(self) -> Size { @outcomes.all.size }
+pub fn Search.request_count(self) -> Size { @division.outcomes.all.size }
 
 // Returns the lowest point so far, or none if no evaluation has succeeded.
 pub fn Search.best(self) -> Sample? {
@@ -203,7 +178,7 @@ pub fn Search.best(self) -> Sample? {
     if @value_of(id) is some(value) { result is some(best) and best.value <= value }
   }
 
-  @sample(try @outcomes.best_id)
+  @sample(try @division.outcomes.best_id)
 }
 
 // Returns the lowest point found in each distinct dip, from the best point upward. A point only
@@ -215,11 +190,11 @@ pub fn Search.dips(self, separation: Fraction = 0.05) -> List<Sample> {
     any id in 0..@request_count() {
       identical(dip.point, @point_of(id))
         and identical(some(dip.value), @value_of(id))
-        and dips.is_bottom(@tiling, @outcomes, id, separation)
+        and dips.is_bottom(@division.tiling, @division.outcomes, id, separation)
     }
   }
 
-  dips.find(@tiling, @outcomes, separation).map(id => @sample(id))
+  dips.find(@division.tiling, @division.outcomes, separation).map(id => @sample(id))
 }
 
 // Returns a value that the function can't go below anywhere within the bounds, if it's never
@@ -242,9 +217,9 @@ pub fn Search.lower_bound(self, limit: Steepness) -> F64? fails TooSteep {
     }
   }
 
-  proof tiling.has_no_gap(@tiling)
-  steepness.check(@tiling, @outcomes, limit)
-  steepness.lower_bound(@tiling, @outcomes, limit)
+  proof tiling.has_no_gap(@division.tiling)
+  steepness.check(@division.tiling, @division.outcomes, limit)
+  steepness.lower_bound(@division.tiling, @division.outcomes, limit)
 }
 
 // Returns the boxes that the range is divided into. A request's id is its box's position.
@@ -253,112 +228,26 @@ pub fn Search.boxes(self) -> List<Region> {
     result.count(box => box.has(point)) == if @covers(point) { 1 } else { 0 }
   }
 
-  List.filled_by(@tiling.tiles.size, id => @region(id))
+  List.filled_by(@division.tiling.tiles.size, id => @region(id))
 }
 
 fn Search.region(self, id: Size) -> Region {
-  require id < @tiling.tiles.size
-  claim every point: List<F64> { result.has(point) == @tiling.tiles[id].has(point) }
+  require id < @division.tiling.tiles.size
+  claim every point: List<F64> { result.has(point) == @division.tiling.tiles[id].has(point) }
 
-  tile = @tiling.tiles[id]
+  tile = @division.tiling.tiles[id]
   spans = tile.sides.map(side => Span {
     low: side.low,
     high: side.high,
     includes_high: side.includes_high,
   })
 
-  Region { spans, center: tile.center(), value: @outcomes.value(id) }
+  Region { spans, center: tile.center(), value: @division.outcomes.value(id) }
 }
 
 fn Search.sample(self, id: Size) -> Sample {
-  value = @outcomes.value(id) else panic("only a point that has a value is reported")
-  Sample { point: @tiling.tiles[id].center(), value }
-}
-
-// One round of the method. The centers of the tiles that it adds are the next batch.
-fn Search.split_promising(edit self) {
-  claim @continues(old self) and identical(@outcomes, old @outcomes)
-  claim (@tiling.tiles.size > old @tiling.tiles.size and @has_split_a_largest(old self))
-    or (identical(@tiling, old @tiling) and every id: Size { not @can_split(id) })
-
-  @rank_answered()
-  target = @pace.next_target(@outcomes)
-  chosen = @candidates.take_promising(target)
-  prove chosen.is_empty() or any id in chosen { (old self).is_largest(id) }
-  for at, id in chosen {
-    invariant has_current_sizes(@candidates, @tiling)
-    invariant every place, other in chosen {
-      other < old @tiling.tiles.size
-        and identical(@tiling.tiles[other], (old @tiling.tiles)[other]) == (place >= at)
-    }
-
-    invariant at > 0 or identical(@tiling, old @tiling)
-
-    invariant every other: Size {
-      is_rightly_queued(
-        @tiling,
-        @outcomes,
-        other,
-        @candidates.count_of(other) + chosen.count_of(other),
-      )
-    }
-
-    axis = axis_to_split(@tiling.tiles[id], @focus, @splits_by_axis)
-    if @focus.crosses(@tiling.tiles[id]) { @splits_by_axis[axis] += 1 }
-    @tiling.split(id, axis)
-  }
-
-  @unranked = chosen
-}
-
-// Has every answered tile ranked afresh, since it may now belong in the other queue.
-fn Search.unrank_all(edit self) {
-  claim identical(@tiling, old @tiling) and identical(@outcomes, old @outcomes)
-
-  @candidates = Queues()
-  @unranked.clear()
-  for id in 0..@outcomes.all.size {
-    if @outcomes.is_answered(id) { @unranked.push(id) }
-  }
-}
-
-// Makes a candidate of each tile that has been answered or split since the last round.
-fn Search.rank_answered(edit self) {
-  claim identical(@tiling, old @tiling) and identical(@outcomes, old @outcomes)
-  claim @unranked.is_empty()
-
-  if @focus.update(@tiling, @outcomes) { @unrank_all() }
-  for at, id in @unranked {
-    invariant every other: Size {
-      is_rightly_queued(
-        @tiling,
-        @outcomes,
-        other,
-        @candidates.count_of(other) + @unranked[at..].count_of(other),
-      )
-    }
-
-    size = @tiling.tiles[id].divisible_size() else continue
-    value = @outcomes.value(id) else stand_in(@tiling, @outcomes, id)
-    @candidates.add(Candidate { id, size, value }, @focus.crosses(@tiling.tiles[id]))
-  }
-
-  @unranked.clear()
-}
-
-// A tile whose evaluation failed competes with the lowest value next to it, since the best point is
-// often at the edge of where a model works. With no such value it waits until it's the largest.
-fn stand_in(tiling: Tiling, outcomes: Outcomes, id: Size) -> F64 {
-  tiling.neighbors(id).filter_map(other => outcomes.value(other)).min() else F64.infinity()
-}
-
-// Picks the longest side. A tie goes to a parameter that the focus doesn't hold, and then to the
-// one that has been split least. A held one can't be skipped: that would make ever more long, thin
-// boxes, which would all count as larger than one that's waiting to be explored.
-fn axis_to_split(tile: Tile, focus: Focus, splits_by_axis: [Size]) -> Size {
-  axes = tile.divisible_axes()
-  axes.min_by(axis => (tile.sides[axis].depth, focus.holds(axis), splits_by_axis[axis]))
-    else panic("a candidate has a side that can be cut")
+  value = @division.outcomes.value(id) else panic("only a point that has a value is reported")
+  Sample { point: @division.tiling.tiles[id].center(), value }
 }
 
 // The claims above are written in these terms.
@@ -377,71 +266,43 @@ pub spec fn Span.has(self, x: F64) -> Bool {
 }
 
 // Whether a point is in the range that's being searched.
-pub spec fn Search.covers(self, point: [F64]) -> Bool { @tiling.range.has(point) }
+pub spec fn Search.covers(self, point: [F64]) -> Bool { @division.tiling.range.has(point) }
 
 pub spec fn Search.point_of(self, id: Int) -> [F64] {
-  if 0 <= id < @tiling.tiles.size { @tiling.tiles[id].point() } else { [] }
+  if 0 <= id < @division.tiling.tiles.size { @division.tiling.tiles[id].point() } else { [] }
 }
 
 pub spec fn Search.value_of(self, id: Int) -> F64? {
-  if @outcomes.all.get(id) is some(:value(value)) { value } else { none }
+  if @division.outcomes.all.get(id) is some(:value(value)) { value } else { none }
 }
 
-pub spec fn Search.is_waiting_for(self, id: Int) -> Bool { @outcomes.all.get(id) is some(:waiting) }
+pub spec fn Search.is_waiting_for(self, id: Int) -> Bool {
+  @division.outcomes.all.get(id) is some(:waiting)
+}
 
 // Whether the search has the range that it had earlier, and the same points under the same ids.
 pub spec fn Search.continues(self, earlier: Search) -> Bool {
-  identical(@tiling.range, earlier.tiling.range)
+  identical(@division.tiling.range, earlier.division.tiling.range)
     and every id in 0..earlier.request_count() { identical(@point_of(id), earlier.point_of(id)) }
 }
 
-// Whether a box has been answered for, with a value or a failure, and has room for a cut.
-pub spec fn Search.can_split(self, id: Int) -> Bool {
-  @outcomes.is_answered(id) and @tiling.tiles[id].is_divisible()
-}
+// Whether the box at this position has been answered for, with a value or a failure, and has room
+// for a cut.
+pub spec fn Search.can_split(self, box: Int) -> Bool { @division.can_split(box) }
 
 // Whether no box that can be split is larger than this one.
-pub spec fn Search.is_largest(self, id: Int) -> Bool {
-  @can_split(id) and every other: Size {
-    if @can_split(other) { size_of(@tiling, other) <= size_of(@tiling, id) }
-  }
-}
+pub spec fn Search.is_largest(self, box: Int) -> Bool { @division.is_largest(box) }
 
 pub spec fn Search.has_split_a_largest(self, earlier: Search) -> Bool {
-  any id in 0..@tiling.tiles.size {
-    earlier.is_largest(id) and not identical(@tiling.tiles[id], earlier.tiling.tiles[id])
-  }
+  @division.has_split_a_largest(earlier.division)
 }
 
 // Whether every box's center has been requested, so that the next `ask` starts a round.
-pub spec fn Search.has_requested_all(self) -> Bool { @request_count() == @tiling.tiles.size }
+pub spec fn Search.has_requested_all(self) -> Bool {
+  @request_count() == @division.tiling.tiles.size
+}
 
 // Whether a box's center is still to be requested, or a box can be split.
 pub spec fn Search.has_more(self) -> Bool {
-  not @has_requested_all() or any id: Size { @can_split(id) }
-}
-
-// Whether a tile may be in line for a split this many times. One that turns out to be too small
-// leaves the line when it's ranked.
-spec fn is_rightly_queued(tiling: Tiling, outcomes: Outcomes, id: Int, times: Int) -> Bool {
-  if not outcomes.is_answered(id) { return times == 0 }
-  times == 1 or (times == 0 and tiling.tiles.get(id) is some(tile) and not tile.is_divisible())
-}
-
-spec fn has_current_sizes(candidates: Queues, tiling: Tiling) -> Bool {
-  every candidate: Candidate {
-    if candidates.has(candidate) {
-      tiling.tiles.get(candidate.id) is some(tile)
-        and tile.is_divisible()
-        and identical(candidate.size, size_of(tiling, candidate.id))
-    }
-  }
-}
-
-spec fn size_of(tiling: Tiling, id: Int) -> F64 {
-  if tiling.tiles.get(id) is some(tile) and tile.divisible_size() is some(size) {
-    size
-  } else {
-    0.0
-  }
+  not @has_requested_all() or any box: Size { @can_split(box) }
 }
