@@ -7,7 +7,7 @@ pub module
 
 import ./internal/dips
 import ./internal/distance { distance_between, hypot_keeps_order }
-import ./internal/division { Division }
+import ./internal/ledger { Ledger }
 import ./internal/side { Side }
 import ./internal/steepness { least_allowed }
 import ./internal/tiling { Tile }
@@ -58,7 +58,7 @@ UnexpectedAnswer is Shown {
 // Two points, `from` and `to`, and the `slope` between them, which is over the limit on steepness.
 pub type TooSteep = steepness.TooSteep
 
-pub type Search { division: Division }
+pub type Search { ledger: Ledger }
 
 pub fn Search.new(bounds: [Bounds]) -> Search fails InvalidBounds {
   claim succeeds == every range in bounds {
@@ -76,7 +76,7 @@ pub fn Search.new(bounds: [Bounds]) -> Search fails InvalidBounds {
   }
 
   whole = Tile { sides: bounds.map(range => Side.whole(range.low, range.high)) }
-  Search { division: Division(whole) }
+  Search { ledger: Ledger(whole) }
 }
 
 fn Bounds.is_valid(self) -> Bool { @low.is_finite() and @high.is_finite() and @low <= @high }
@@ -107,14 +107,13 @@ pub fn Search.ask(edit self, limit: Size? = none) -> List<Request> {
       and every earlier in 0..request.id { @point_of(earlier) != request.point }
   }
 
-  if @request_count() == @division.tiling.tiles.size { @division.split_promising() }
+  @ledger.divide()
 
-  proof tiling.centers_are_distinct(@division.tiling)
-  ready = @division.tiling.tiles.size - @request_count()
+  ready = @ledger.held_back()
   var batch = List<Request>()
   for _ in 0..min(ready, limit else ready) {
-    id = @division.open()
-    batch.push(Request { id, point: @division.tiling.tiles[id].center() })
+    id = @ledger.open()
+    batch.push(Request { id, point: @ledger.point(id) })
   }
 
   batch
@@ -142,9 +141,9 @@ pub fn Search.tell(edit self, id: Size, value: F64?) fails UnexpectedAnswer {
   }
 
   if id >= @request_count() { fail :never_requested(id) }
-  if @division.outcomes.all[id] is not :waiting { fail :already_answered(id) }
+  if @ledger.outcomes.all[id] is not :waiting { fail :already_answered(id) }
 
-  @division.record(id, value)
+  @ledger.record(id, value)
 }
 
 // Asks for points and evaluates them one by one, until it has done `budget` more or none are left.
@@ -164,7 +163,7 @@ pub fn Search.run(edit self, budget: Size, evaluate: fn([F64]) -> F64?) {
 }
 
 // How many points have been requested, whether or not they've been answered.
-pub fn Search.request_count(self) -> Size { @division.outcomes.all.size }
+pub fn Search.request_count(self) -> Size { @ledger.outcomes.all.size }
 
 // Returns the lowest point so far, or none if no evaluation has succeeded.
 pub fn Search.best(self) -> Sample? {
@@ -178,7 +177,7 @@ pub fn Search.best(self) -> Sample? {
     if @value_of(id) is some(value) { result is some(best) and best.value <= value }
   }
 
-  @sample(try @division.outcomes.best_id)
+  @sample(try @ledger.outcomes.best_id)
 }
 
 // Returns the lowest point found in each distinct dip, from the best point upward. A point only
@@ -190,11 +189,12 @@ pub fn Search.dips(self, separation: Fraction = 0.05) -> List<Sample> {
     any id in 0..@request_count() {
       identical(dip.point, @point_of(id))
         and identical(some(dip.value), @value_of(id))
-        and dips.is_bottom(@division.tiling, @division.outcomes, id, separation)
+        and dips.is_bottom(@ledger.division.tiling, @ledger.division.outcomes, id, separation)
     }
   }
 
-  dips.find(@division.tiling, @division.outcomes, separation).map(id => @sample(id))
+  dips.find(@ledger.division.tiling, @ledger.division.outcomes, separation)
+    .map(tile => @sample(@ledger.center_ids[tile]))
 }
 
 // Returns a value that the function can't go below anywhere within the bounds, if it's never
@@ -217,9 +217,9 @@ pub fn Search.lower_bound(self, limit: Steepness) -> F64? fails TooSteep {
     }
   }
 
-  proof tiling.has_no_gap(@division.tiling)
-  steepness.check(@division.tiling, @division.outcomes, limit)
-  steepness.lower_bound(@division.tiling, @division.outcomes, limit)
+  proof tiling.has_no_gap(@ledger.division.tiling)
+  steepness.check(@ledger.division.tiling, @ledger.division.outcomes, limit)
+  steepness.lower_bound(@ledger.division.tiling, @ledger.division.outcomes, limit)
 }
 
 // Returns the boxes that the range is divided into. A request's id is its box's position.
@@ -228,26 +228,27 @@ pub fn Search.boxes(self) -> List<Region> {
     result.count(box => box.has(point)) == if @covers(point) { 1 } else { 0 }
   }
 
-  List.filled_by(@division.tiling.tiles.size, id => @region(id))
+  List.filled_by(@ledger.division.tiling.tiles.size, id => @region(id))
 }
 
 fn Search.region(self, id: Size) -> Region {
-  require id < @division.tiling.tiles.size
-  claim every point: List<F64> { result.has(point) == @division.tiling.tiles[id].has(point) }
+  require id < @ledger.division.tiling.tiles.size
+  claim every point: List<F64> {
+    result.has(point) == @ledger.division.tiling.tiles[id].has(point)
+  }
 
-  tile = @division.tiling.tiles[id]
+  tile = @ledger.division.tiling.tiles[id]
   spans = tile.sides.map(side => Span {
     low: side.low,
     high: side.high,
     includes_high: side.includes_high,
   })
 
-  Region { spans, center: tile.center(), value: @division.outcomes.value(id) }
+  Region { spans, center: tile.center(), value: @ledger.division.outcomes.value(id) }
 }
 
 fn Search.sample(self, id: Size) -> Sample {
-  value = @division.outcomes.value(id) else panic("only a point that has a value is reported")
-  Sample { point: @division.tiling.tiles[id].center(), value }
+  Sample { point: @ledger.point(id), value: @ledger.value(id) }
 }
 
 // The claims above are written in these terms.
@@ -266,41 +267,37 @@ pub spec fn Span.has(self, x: F64) -> Bool {
 }
 
 // Whether a point is in the range that's being searched.
-pub spec fn Search.covers(self, point: [F64]) -> Bool { @division.tiling.range.has(point) }
+pub spec fn Search.covers(self, point: [F64]) -> Bool { @ledger.division.tiling.range.has(point) }
 
-pub spec fn Search.point_of(self, id: Int) -> [F64] {
-  if 0 <= id < @division.tiling.tiles.size { @division.tiling.tiles[id].point() } else { [] }
-}
+pub spec fn Search.point_of(self, id: Int) -> [F64] { @ledger.point_of(id) }
 
 pub spec fn Search.value_of(self, id: Int) -> F64? {
-  if @division.outcomes.all.get(id) is some(:value(value)) { value } else { none }
+  if @ledger.outcomes.all.get(id) is some(:value(value)) { value } else { none }
 }
 
 pub spec fn Search.is_waiting_for(self, id: Int) -> Bool {
-  @division.outcomes.all.get(id) is some(:waiting)
+  @ledger.outcomes.all.get(id) is some(:waiting)
 }
 
 // Whether the search has the range that it had earlier, and the same points under the same ids.
 pub spec fn Search.continues(self, earlier: Search) -> Bool {
-  identical(@division.tiling.range, earlier.division.tiling.range)
+  identical(@ledger.division.tiling.range, earlier.ledger.division.tiling.range)
     and every id in 0..earlier.request_count() { identical(@point_of(id), earlier.point_of(id)) }
 }
 
 // Whether the box at this position has been answered for, with a value or a failure, and has room
 // for a cut.
-pub spec fn Search.can_split(self, box: Int) -> Bool { @division.can_split(box) }
+pub spec fn Search.can_split(self, box: Int) -> Bool { @ledger.division.can_split(box) }
 
 // Whether no box that can be split is larger than this one.
-pub spec fn Search.is_largest(self, box: Int) -> Bool { @division.is_largest(box) }
+pub spec fn Search.is_largest(self, box: Int) -> Bool { @ledger.division.is_largest(box) }
 
 pub spec fn Search.has_split_a_largest(self, earlier: Search) -> Bool {
-  @division.has_split_a_largest(earlier.division)
+  @ledger.division.has_split_a_largest(earlier.ledger.division)
 }
 
 // Whether every box's center has been requested, so that the next `ask` starts a round.
-pub spec fn Search.has_requested_all(self) -> Bool {
-  @request_count() == @division.tiling.tiles.size
-}
+pub spec fn Search.has_requested_all(self) -> Bool { @ledger.held_back() == 0 }
 
 // Whether a box's center is still to be requested, or a box can be split.
 pub spec fn Search.has_more(self) -> Bool {

@@ -171,16 +171,39 @@ pub fn Tiling.neighbors(self, id: Size) -> List<Size> {
     if other != id and tile.touches(@tiles[id]) { result.has(other) }
   }
 
-  region = @tiles[id].edges()
+  @all_touching(@tiles[id].edges(), id)
+}
+
+// Returns the tile whose center is this point of the range, if there is one.
+pub fn Tiling.find_center(self, point: [F64]) -> Size? {
+  claim if result is some(id) {
+    id < @tiles.size and @tiles[id].point() == point
+  } else {
+    every tile in @tiles { tile.point() != point }
+  }
+
+  for id in @all_touching(point.map(x => (x, x)), none) {
+    if @tiles[id].center() == point { return id }
+  }
+
+  none
+}
+
+// Returns the tiles that touch or overlap a region, apart from one. It has to meet the range.
+fn Tiling.all_touching(self, region: [(F64, F64)], skipped: Size?) -> List<Size> {
+  claim every id, tile in @tiles {
+    if skipped != id and tile.meets(region) { result.has(id) }
+  }
+
   var found = List<Size>(), waiting: List<Size> = [0]
   spec var visited = List<Size>()
   while waiting.pop() is some(other) {
     invariant @has_missed_none(region, visited, waiting)
     invariant every done in visited {
-      done < @tiles.size and if done != id and @tiles[done].meets(region) { found.has(done) }
+      done < @tiles.size and if skipped != done and @tiles[done].meets(region) { found.has(done) }
     }
 
-    if @visit(other, region, edit waiting) and other != id { found.push(other) }
+    if @visit(other, region, edit waiting) and skipped != other { found.push(other) }
     spec visited = visited + [other]
   }
 
