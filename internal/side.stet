@@ -27,6 +27,29 @@ pub fn Side.whole(low: F64, high: F64) -> Side {
   Side { low, center: low + (high / 2.0 - low / 2.0), high, includes_high: true, depth: 0 }
 }
 
+// Returns how far it is up from one number to another, as a fraction of a side that has some width.
+pub fn Side.fraction_between(self, from: F64, to: F64) -> F64 {
+  width = @high - @low
+  if width.is_finite() { return (to - from) / width }
+  (to / 2.0 - from / 2.0) / (@high / 2.0 - @low / 2.0)
+}
+
+// Moves a number up by a fraction of the side's width, stopping at its ends.
+pub fn Side.shifted(self, x: F64, fraction: F64) -> F64 {
+  width = @high - @low
+  if width.is_finite() { return (x + fraction * width).clamp(@low, @high) }
+
+  half = fraction * (@high / 2.0 - @low / 2.0)
+  (2.0 * (x / 2.0 + half)).clamp(@low, @high)
+}
+
+// The same, but a move that would be lost to rounding goes to the next float.
+pub fn Side.nudged(self, x: F64, fraction: F64) -> F64 {
+  moved = @shifted(x, fraction)
+  if moved != x { return moved }
+  x.nextafter(if fraction > 0.0 { @high } else { @low })
+}
+
 // Cuts the side in three. Returns none if too few floats are left in it for two new centers.
 pub fn Side.thirds(self) -> Thirds? {
   claim if result is some(thirds) {

@@ -43,3 +43,17 @@ test "cutting stops with ten floats left where a third is rounded twice" {
   while side.thirds() is some(thirds) { side = thirds.upper }
   expect side.high.ordered_bits() - side.low.ordered_bits() == 10
 }
+
+test "a nudge is a fraction of the side, stops at its ends, and is at least one float" {
+  side = Side.whole(2.0, 10.0)
+  expect side.nudged(3.0, 0.25) == 5.0 and side.nudged(3.0, -0.25) == 2.0
+  expect side.nudged(10.0, each(1e-300, 1.0)) == 10.0
+  expect side.nudged(3.0, -1e-300) == F64(3).nextafter(0.0)
+}
+
+test "a nudge doesn't overflow in the widest range" {
+  most = F64.max_value()
+  side = Side.whole(-most, most)
+  expect side.nudged(-most, 0.5) == 0.0 and side.nudged(most, -1.0) == -most
+  expect side.fraction_between(-most, most) == 1.0
+}

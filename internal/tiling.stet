@@ -50,6 +50,16 @@ pub spec fn Tile.is_divisible(self) -> Bool {
   any side in @sides { side.thirds() is not none }
 }
 
+// Returns the axes along which the tile has some width.
+pub fn Tile.free_axes(self) -> List<Size> {
+  var axes = List<Size>()
+  for axis, side in @sides {
+    if side.low < side.high { axes.push(axis) }
+  }
+
+  axes
+}
+
 // Returns the axes across which the tile can still be cut.
 pub fn Tile.divisible_axes(self) -> List<Size> {
   claim result.is_empty() == not @is_divisible()
