@@ -2,9 +2,12 @@
 // boxes, with no randomness or derivatives. This is the dividing rectangles method (DIRECT).
 //
 // Make a Search from the bounds, `ask` it for a batch of points, and `tell` it the value at each.
+// Once it has found the dips, `follow` them downhill, and go on asking and telling.
 
 pub module
 
+import ./internal/descent
+import ./internal/descents { Descents }
 import ./internal/dips
 import ./internal/distance { distance_between, hypot_keeps_order }
 import ./internal/ledger { Ledger }
@@ -12,11 +15,16 @@ import ./internal/side { Side }
 import ./internal/steepness { least_allowed }
 import ./internal/tiling { Tile }
 
+const default_allowance_per_axis = 1000
+
 // One parameter's range, with both ends included. Equal ends hold the parameter fixed.
 pub data Bounds { low: F64, high: F64 }
 
 // A fraction of each parameter's range.
 pub type Fraction = F64 where 0.0 <= it <= 1.0
+
+// How closely a descent locates its dip, as a fraction of each parameter's range.
+pub type Tolerance = F64 where 0.0 < it <= 1.0
 
 // The most that the value can change per unit of straight-line distance, in the parameters' own
 // units. It can't be negative.
@@ -34,6 +42,13 @@ pub data Span { low: F64, high: F64, includes_high: Bool }
 // A box, with a span for each parameter. It has no value until its center has been evaluated with
 // success.
 pub data Region { spans: List<Span>, center: List<F64>, value: F64? }
+
+// A descent has settled if the points one tolerance up and down from its lowest, in each parameter,
+// are no lower. It has run out if it needed a request beyond its allowance.
+pub type Status = going | settled | run_out
+
+// A downhill search from a dip. The answers that it reused don't count as its requests.
+pub data Descent { start: Sample, lowest: Sample, request_count: Size, status: Status }
 
 // The bounds at this position are in the wrong order, or aren't finite.
 pub data InvalidBounds { parameter: Size }
@@ -58,7 +73,7 @@ UnexpectedAnswer is Shown {
 // Two points, `from` and `to`, and the `slope` between them, which is over the limit on steepness.
 pub type TooSteep = steepness.TooSteep
 
-pub type Search { ledger: Ledger }
+pub type Search { ledger: Ledger, followers: Descents = Descents() }
 
 pub fn Search.new(bounds: [Bounds]) -> Search fails InvalidBounds {
   claim succeeds == every range in bounds {
@@ -82,7 +97,9 @@ pub fn Search.new(bounds: [Bounds]) -> Search fails InvalidBounds {
 fn Bounds.is_valid(self) -> Bool { @low.is_finite() and @high.is_finite() and @low <= @high }
 
 // Returns the next batch of points to evaluate. Those that don't fit in `limit` come in the next
-// call. There are none if every box is either waiting for its answer or too small to split.
+// call. Otherwise a batch has a point from each descent that needs one, or if none does, the
+// centers of new boxes. There are none if every box is then waiting for its answer or too small to
+// split.
 pub fn Search.ask(edit self, limit: Size? = none) -> List<Request> {
   claim @continues(old self) and @request_count() == (old self).request_count() + result.size
   claim every id: Size { identical(@value_of(id), (old self).value_of(id)) }
@@ -107,6 +124,7 @@ pub fn Search.ask(edit self, limit: Size? = none) -> List<Request> {
       and every earlier in 0..request.id { @point_of(earlier) != request.point }
   }
 
+  if @ledger.held_back() == 0 { @followers.enter_steps(edit @ledger) }
   @ledger.divide()
 
   ready = @ledger.held_back()
@@ -144,6 +162,7 @@ pub fn Search.tell(edit self, id: Size, value: F64?) fails UnexpectedAnswer {
   if @ledger.outcomes.all[id] is not :waiting { fail :already_answered(id) }
 
   @ledger.record(id, value)
+  @followers.resume(@ledger, id)
 }
 
 // Asks for points and evaluates them one by one, until it has done `budget` more or none are left.
@@ -160,6 +179,41 @@ pub fn Search.run(edit self, budget: Size, evaluate: fn([F64]) -> F64?) {
     [request] = @ask(limit: 1) else return
     @tell(request.id, evaluate(request.point)) catch _ { panic("a new request awaits its answer") }
   }
+}
+
+// Starts a descent from each of the first `count` dips, and returns how many it started. A dip gets
+// none if it's the lowest point of one that's still going, or that settled at this tolerance or a
+// finer one. Each may make `allowance` requests, or by default 1,000 for each free parameter.
+pub fn Search.follow(
+  edit self,
+  count: Size,
+  separation: Fraction = 0.05,
+  tolerance: Tolerance = 1e-8,
+  allowance: Size? = none,
+) -> Size {
+  free_count = @ledger.division.tiling.range.free_axes().size
+  most_requests = allowance else (default_allowance_per_axis * free_count)
+  followed = @followers.followed(tolerance)
+  starts = @dip_ids(separation).first_items(count).filter(id => not followed.has(id))
+  for start in starts {
+    @followers.add(descent.Descent(@ledger, start, tolerance, most_requests))
+  }
+
+  starts.size
+}
+
+// Returns the descents, in the order that they were started.
+pub fn Search.descents(self) -> List<Descent> {
+  @followers.all.map(follower => Descent {
+    start: @sample(follower.start),
+    lowest: @sample(follower.lowest),
+    request_count: follower.request_count(@ledger),
+    status: match follower.state {
+      :needs(_) | :waits(_) => :going
+      :settled => :settled
+      :run_out => :run_out
+    },
+  })
 }
 
 // How many points have been requested, whether or not they've been answered.
@@ -193,8 +247,12 @@ pub fn Search.dips(self, separation: Fraction = 0.05) -> List<Sample> {
     }
   }
 
-  dips.find(@ledger.division.tiling, @ledger.division.outcomes, separation)
-    .map(tile => @sample(@ledger.center_ids[tile]))
+  @dip_ids(separation).map(id => @sample(id))
+}
+
+fn Search.dip_ids(self, separation: Fraction) -> List<Size> {
+  tiles = dips.find(@ledger.division.tiling, @ledger.division.outcomes, separation)
+  tiles.map(tile => @ledger.center_ids[tile])
 }
 
 // Returns a value that the function can't go below anywhere within the bounds, if it's never
@@ -222,7 +280,8 @@ pub fn Search.lower_bound(self, limit: Steepness) -> F64? fails TooSteep {
   steepness.lower_bound(@ledger.division.tiling, @ledger.division.outcomes, limit)
 }
 
-// Returns the boxes that the range is divided into. A request's id is its box's position.
+// Returns the boxes that the range is divided into. Until a descent makes a request, each request's
+// id is its box's position.
 pub fn Search.boxes(self) -> List<Region> {
   claim every point: List<F64> {
     result.count(box => box.has(point)) == if @covers(point) { 1 } else { 0 }

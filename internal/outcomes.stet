@@ -34,6 +34,11 @@ pub fn Outcomes.is_answered(self, id: Int) -> Bool {
   0 <= id < @all.size and @all[id] is not :waiting
 }
 
+// Whether both points have values, and the first is lower, or ties and was requested earlier.
+pub fn Outcomes.is_better(self, id: Size, other: Size) -> Bool {
+  @value(id) is some(value) and @value(other) is some(rival) and (value, id) < (rival, other)
+}
+
 // Returns the median of the first few values, or none if there aren't any.
 pub fn Outcomes.typical_value(self) -> F64? {
   @earliest.map(((_, value)) => value).sorted().get(@earliest.size / 2)

@@ -199,6 +199,19 @@ pub fn Tiling.find_center(self, point: [F64]) -> Size? {
   none
 }
 
+// Returns how coarse the tiling is at a point of the range: the longest side that can be cut there,
+// as a fraction of the range's.
+pub fn Tiling.scale_at(self, point: [F64]) -> F64 {
+  var longest = 0.0
+  for id in @all_touching(point.map(x => (x, x)), none) {
+    for axis in @tiles[id].divisible_axes() {
+      longest = max(longest, F64(3).powi(-@tiles[id].sides[axis].depth))
+    }
+  }
+
+  longest
+}
+
 // Returns the tiles that touch or overlap a region, apart from one. It has to meet the range.
 fn Tiling.all_touching(self, region: [(F64, F64)], skipped: Size?) -> List<Size> {
   claim every id, tile in @tiles {

@@ -13,6 +13,34 @@ pub fn searched(bounds: [Bounds], budget: Size, evaluate: fn([F64]) -> F64?) -> 
   search
 }
 
+pub fn is_descending(search: Search) -> Bool {
+  search.descents().any(descent => descent.status is :going)
+}
+
+// Evaluates until no descent is going.
+pub fn finish(edit search: Search, evaluate: fn([F64]) -> F64?) {
+  while is_descending(search) {
+    batch = search.ask()
+    expect not batch.is_empty()
+    for request in batch { search.tell(request.id, evaluate(request.point)) }
+  }
+}
+
+pub const rosenbrock_bounds: List<Bounds> = [
+  Bounds { low: -2.0, high: 2.3 },
+  Bounds { low: -1.0, high: 3.1 },
+]
+
+pub fn rosenbrock(point: [F64]) -> F64 {
+  (x, y) = (point[0], point[1])
+  100.0 * (y - x * x).powi(2) + (1.0 - x).powi(2)
+}
+
+pub fn himmelblau(point: [F64]) -> F64 {
+  (x, y) = (point[0], point[1])
+  (x * x + y - 11.0).powi(2) + (x + y * y - 7.0).powi(2)
+}
+
 pub table Standard | lowest: F64 {
   branin           | 0.397887357729738
   camel            | -1.031628453489877

@@ -1,0 +1,94 @@
+// Where descents end up, on valleys, bounds, failures and coarse floats.
+
+import boxsearch { Bounds, Sample, Search }
+import ./functions { cube, finish, searched }
+
+fn two_decays(parameters: [F64], time: F64) -> F64 {
+  [a, b, c, d] = parameters else panic("the model has four parameters")
+  a * (-b * time).exp() + c * (-d * time).exp()
+}
+
+fn decay_error(point: [F64]) -> F64 {
+  var errors = 0.0, total = 0.0
+  for time in [0.25, 0.5, 1.0, 2.0, 4.0, 8.0, 12.0, 24.0, 48.0, 96.0] {
+    measured = two_decays([8.0, 1.3, 2.0, 0.02], time)
+    errors += (two_decays(point, time) - measured).powi(2)
+    total += measured.powi(2)
+  }
+
+  (errors / total).sqrt()
+}
+
+test "descents finish a fit of two decays" {
+  (amount, rate) = (Bounds { low: 0.1, high: 100.0 }, Bounds { low: 0.0001, high: 100.0 })
+  budget = each(500, 200, 1000)
+  var search = searched([amount, rate, amount, rate], budget, point => decay_error(point))
+  dips = search.dips()
+  expect search.follow(3) == min(3, dips.size)
+  search.run(8000 - budget, point => decay_error(point))
+  expect search.best() is some(best) and best.value < 1e-5
+}
+
+test "a descent lands exactly on a bound, beside a fixed parameter and an ignored one" {
+  bounds = cube(2, 0.0, 1.0) + cube(1, 7.0, 7.0) + cube(1, 0.0, 1.0)
+  edge = each(0.0, 1.0)
+  var search = searched(bounds, each(50, 1, 500), point => valley_to(edge, point))
+  expect search.follow(1) == 1
+  finish(edit search, point => valley_to(edge, point))
+  descent = search.descents()[0]
+  expect descent.status == :settled
+  expect descent.lowest.point is [x, y, z, _] and x == edge and (y - 0.4).abs() <= 1e-5 and z == 7.0
+}
+
+fn valley_to(edge: F64, point: [F64]) -> F64 {
+  x = (point[0] - edge).abs()
+  (x + 1.0).powi(2) + 100.0 * (point[1] - x - 0.4).powi(2)
+}
+
+fn bowl_cut_short(point: [F64]) -> F64? {
+  if point[0] > 0.6 { return none }
+  1.0 + (point[0] - 0.7).powi(2) + (point[1] - 0.4).powi(2)
+}
+
+test "a descent closes in on a minimum at the edge of where the function works" {
+  var search = searched(cube(2, 0.0, 1.0), 50, bowl_cut_short)
+  expect search.follow(1) == 1
+  finish(edit search, bowl_cut_short)
+  expect search.best() is some(best) and (best.value - 1.01).abs() <= 1e-5
+}
+
+test "boxes and a descent share their points where only whole numbers exist" {
+  low = F64(2).powi(52)
+  var search = Search(cube(1, low, low + 40.0)), points = List<F64>()
+  for budget in [3, 100] {
+    if budget == 100 { expect search.follow(1, tolerance: each(0.025, 1e-8)) == 1 }
+    search.run(budget, point => {
+      expect not points.has(point[0])
+      points.push(point[0])
+      (point[0] - (low + 11.0)).abs()
+    })
+  }
+
+  descent = search.descents()[0]
+  expect search.ask() == []
+  expect descent.status == :settled and descent.lowest == Sample { point: [low + 11.0], value: 0.0 }
+  expect search.boxes().size == 13 and search.boxes().all(box => box.value is not none)
+  expect search.boxes().count(box => box.center == [low + 11.0]) == 1
+}
+
+test "a fixed parameter changes no descent" {
+  var free = searched(cube(2, 0.0, 1.0), 50, bowl_cut_short)
+  var fixed =
+    searched(cube(1, 6e23, 6e23) + cube(2, 0.0, 1.0), 50, point => bowl_cut_short(point[1..]))
+  expect free.follow(1) == 1 and fixed.follow(1) == 1
+  finish(edit free, bowl_cut_short)
+  finish(edit fixed, point => bowl_cut_short(point[1..]))
+  expect fixed.request_count() == free.request_count()
+  expect fixed.descents()[0].lowest.point[1..] == free.descents()[0].lowest.point
+}
+
+test "with no free parameter, a descent settles at once" {
+  var search = searched(cube(each(0, 2), 3.0, 3.0), 1, _ => 1.0)
+  expect search.follow(1) == 1 and search.descents()[0].status == :settled
+  expect search.ask() == []
+}
