@@ -276,8 +276,12 @@ pub fn Search.lower_bound(self, limit: Steepness) -> F64? fails TooSteep {
   }
 
   proof tiling.has_no_gap(@ledger.division.tiling)
-  steepness.check(@ledger.division.tiling, @ledger.division.outcomes, limit)
-  steepness.lower_bound(@ledger.division.tiling, @ledger.division.outcomes, limit)
+  steepness.check(@ledger, limit)
+  by_boxes = try steepness.lower_bound(@ledger.division.tiling, @ledger.division.outcomes, limit)
+
+  // A descent can get below the boxes' bound by as much as the check puts down to rounding.
+  best = @best() else panic("a box has a value")
+  min(by_boxes, best.value)
 }
 
 // Returns the boxes that the range is divided into. Until a descent makes a request, each request's

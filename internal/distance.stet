@@ -1,14 +1,11 @@
-// Straight-line distances between tiles, in the parameters' own units.
+// Straight-line distances between points and tiles, in the parameters' own units.
 
 import ./side { Side }
 import ./tiling { Tile }
 
-pub fn between_centers(a: Tile, b: Tile) -> F64 {
+pub fn between_points(a: [F64], b: [F64]) -> F64 {
   var distance = 0.0
-  for axis, side in a.sides {
-    distance = distance.hypot(side.center - b.sides[axis].center)
-  }
-
+  for axis, x in a { distance = distance.hypot(x - b[axis]) }
   distance
 }
 

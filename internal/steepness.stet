@@ -1,8 +1,9 @@
 // What follows from a limit on how steep the function is (a Lipschitz constant).
 
 import ./distance {
-  between_centers, distance_between, hypot_keeps_order, rounded_up, to_farthest_corner,
+  between_points, distance_between, hypot_keeps_order, rounded_up, to_farthest_corner,
 }
+import ./ledger { Ledger }
 import ./outcomes { Outcomes }
 import ./tiling { Tile, Tiling }
 
@@ -21,30 +22,36 @@ TooSteep is Shown {
   }
 }
 
-// Compares each point with the best one, and with the one whose tile it was cut from. Comparing all
-// pairs would take quadratic time.
-pub fn check(tiling: Tiling, outcomes: Outcomes, limit: Steepness) fails TooSteep {
-  for id, tile in tiling.tiles {
-    value = outcomes.value(id) else continue
-    for partner in [tiling.parent(id), outcomes.best_id] {
-      other_id = partner else continue
-      other_value = outcomes.value(other_id) else continue
-      other = tiling.tiles[other_id]
-      (rise, run) = ((value - other_value).abs(), between_centers(tile, other))
-      position_noise = noise_between(tile, other, tiling.range)
-      if rise > limit * (run + position_noise) + noise_in(value, other_value) {
-        fail TooSteep { slope: rise / run, from: tile.center(), to: other.center() }
-      }
+// Compares each point with the best one, and each center with the one whose tile it was cut from.
+// Comparing all pairs would take quadratic time.
+pub fn check(ledger: Ledger, limit: Steepness) fails TooSteep {
+  best = ledger.outcomes.best_id else return
+  for id in 0..ledger.outcomes.all.size {
+    if ledger.tile_of(id) is some(tile) and ledger.division.tiling.parent(tile) is some(parent) {
+      compare(ledger, id, ledger.center_ids[parent], limit)
     }
+
+    compare(ledger, id, best, limit)
   }
 }
 
-// How far rounding may throw off the distance between two centers. A parameter in which they agree
+fn compare(ledger: Ledger, id: Size, other: Size, limit: Steepness) fails TooSteep {
+  value = ledger.outcomes.value(id) else return
+  other_value = ledger.outcomes.value(other) else return
+  (from, to) = (ledger.point(id), ledger.point(other))
+  (rise, run) = ((value - other_value).abs(), between_points(from, to))
+  position_noise = noise_between(from, to, ledger.division.tiling.range)
+  if rise > limit * (run + position_noise) + noise_in(value, other_value) {
+    fail TooSteep { slope: rise / run, from, to }
+  }
+}
+
+// How far rounding may throw off the distance between two points. A parameter in which they agree
 // is rounded alike for both, and a large one would excuse any slope.
-fn noise_between(a: Tile, b: Tile, range: Tile) -> F64 {
+fn noise_between(a: [F64], b: [F64], range: Tile) -> F64 {
   var total = 0.0
   for axis, whole in range.sides {
-    if a.sides[axis].center != b.sides[axis].center { total += noise_in(whole.low, whole.high) }
+    if a[axis] != b[axis] { total += noise_in(whole.low, whole.high) }
   }
 
   total
