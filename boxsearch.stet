@@ -194,7 +194,9 @@ pub fn Search.follow(
   free_count = @ledger.division.tiling.range.free_axes().size
   most_requests = allowance else (default_allowance_per_axis * free_count)
   followed = @followers.followed(tolerance)
-  starts = @dip_ids(separation).first_items(count).filter(id => not followed.has(id))
+  starts = dips.find(@ledger, @followers.all, separation)
+    .first_items(count)
+    .filter(id => not followed.has(id))
   for start in starts {
     @followers.add(descent.Descent(@ledger, start, tolerance, most_requests))
   }
@@ -235,24 +237,19 @@ pub fn Search.best(self) -> Sample? {
 }
 
 // Returns the lowest point found in each distinct dip, from the best point upward. A point only
-// counts if no box next to it is lower, and no better point is within `separation` of it in every
-// parameter. The search spends little on poor dips, so their points are rough.
+// counts if it's a descent's lowest or no box next to it is lower, and no better point is within
+// `separation` of it in every parameter. Poor dips' points are rough until they've been followed.
 pub fn Search.dips(self, separation: Fraction = 0.05) -> List<Sample> {
   claim identical(result.first(), @best())
   claim every dip in result {
     any id in 0..@request_count() {
       identical(dip.point, @point_of(id))
         and identical(some(dip.value), @value_of(id))
-        and dips.is_bottom(@ledger.division.tiling, @ledger.division.outcomes, id, separation)
+        and dips.is_bottom(@ledger, @followers.all, id, separation)
     }
   }
 
-  @dip_ids(separation).map(id => @sample(id))
-}
-
-fn Search.dip_ids(self, separation: Fraction) -> List<Size> {
-  tiles = dips.find(@ledger.division.tiling, @ledger.division.outcomes, separation)
-  tiles.map(tile => @ledger.center_ids[tile])
+  dips.find(@ledger, @followers.all, separation).map(id => @sample(id))
 }
 
 // Returns a value that the function can't go below anywhere within the bounds, if it's never

@@ -1,55 +1,64 @@
 // Picks out the distinct dips among the points that have been evaluated.
 
+import ./descent { Descent }
+import ./ledger { Ledger }
+import ./nearby { has_better_nearby, is_best_nearby }
 import ./outcomes { Outcomes }
-import ./side { Side }
-import ./tiling { Tile, Tiling }
+import ./tiling { Tiling }
 
-// Returns the id of the point at the bottom of each dip, lowest first. No tile that touches a
-// bottom's tile is lower, and no better point is within `separation` of it.
+// Returns the id of the point at the bottom of each dip, lowest first. It's a descent's lowest
+// point, or else no tile that touches its own is lower. No better point is within `separation`.
 //
-// Both tests are needed. A large tile on a slope has no point near it, and a small one in a narrow
-// valley may only touch tiles whose centers are up the valley's walls.
-pub fn find(tiling: Tiling, outcomes: Outcomes, separation: F64) -> List<Size> {
-  proved require outcomes.all.size <= tiling.tiles.size
-  claim every id in result { is_bottom(tiling, outcomes, id, separation) }
-  claim result.first() == outcomes.best_id
+// A center needs both tests. A large tile on a slope has no point near it, and a small one in a
+// narrow valley may only touch tiles whose centers are up the valley's walls.
+pub fn find(ledger: Ledger, descents: [Descent], separation: F64) -> List<Size> {
+  claim every id in result { is_bottom(ledger, descents, id, separation) }
+  claim result.first() == ledger.outcomes.best_id
 
-  var bottoms = List<(F64, Size)>(), is_visited = List.filled(tiling.tiles.size, false)
-  for id, outcome in outcomes.all {
-    invariant is_visited.size == tiling.tiles.size
-      and has_whole_levels(tiling, outcomes, is_visited)
-    invariant every bottom in bottoms {
-      identical(outcomes.value(bottom.1), some(bottom.0))
-        and is_bottom(tiling, outcomes, bottom.1, separation)
-    }
-
-    invariant if outcomes.best_id is some(best) {
-      if id <= best {
-        not is_visited[best]
-      } else {
-        any bottom in bottoms { bottom.1 == best }
-      }
-    }
-
-    :value(value) = outcome else continue
-    if is_visited[id] or has_lower_neighbor(tiling, outcomes, id, value) { continue }
-
-    // Level ground is one dip at most, and none if it leads down anywhere.
-    level = visit_level(tiling, outcomes, id, edit is_visited)
-    if level.any(other => has_lower_neighbor(tiling, outcomes, other, value)) { continue }
-
-    prove is_valley_floor(tiling, outcomes, level, value)
-
+  var bottoms = List<(F64, Size)>()
+  for id in low_points(ledger, descents) {
     // A better point is usually very close, and looking there first avoids a crowded dip's others.
-    is_beaten = [1e-6, 1e-4, 1e-2, 1.0].any(scale => {
-      has_better_nearby(tiling, outcomes, id, value, scale * separation)
-    })
-
-    prove is_beaten or is_best_nearby(tiling, outcomes, id, value, separation)
-    if not is_beaten { bottoms.push((value, id)) }
+    is_beaten =
+      [1e-6, 1e-4, 1e-2, 1.0].any(scale => has_better_nearby(ledger, id, scale * separation))
+    if not is_beaten { bottoms.push((ledger.value(id), id)) }
   }
 
   bottoms.sorted().map(((_, id)) => id)
+}
+
+// A descent's lowest point takes the place of its start, which may be an earlier one's lowest.
+fn low_points(ledger: Ledger, descents: [Descent]) -> Set<Size> {
+  var ids = Set.of(valley_floors(ledger))
+  for descent in descents { ids.add(descent.lowest) }
+  for descent in descents {
+    if descent.lowest != descent.start { _ = ids.swap_remove(descent.start) }
+  }
+
+  ids
+}
+
+// Returns the id of the first point on each stretch of ground from which the tiles don't lead down.
+fn valley_floors(ledger: Ledger) -> List<Size> {
+  tiling = ledger.division.tiling
+  outcomes = ledger.division.outcomes
+  var floors = List<Size>(), is_visited = List.filled(tiling.tiles.size, false)
+  for id, outcome in ledger.outcomes.all {
+    invariant is_visited.size == tiling.tiles.size
+      and has_whole_levels(tiling, outcomes, is_visited)
+
+    :value(value) = outcome else continue
+    tile = ledger.tile_of(id) else continue
+    if is_visited[tile] or has_lower_neighbor(tiling, outcomes, tile, value) { continue }
+
+    // Level ground is one dip at most, and none if it leads down anywhere.
+    level = visit_level(tiling, outcomes, tile, edit is_visited)
+    if level.any(other => has_lower_neighbor(tiling, outcomes, other, value)) { continue }
+
+    prove is_valley_floor(tiling, outcomes, level, value)
+    floors.push(id)
+  }
+
+  floors
 }
 
 // Until a tile is answered for, it's as high as the one that it was cut from. Leaving it as a gap
@@ -134,62 +143,26 @@ fn visit_level(
   level
 }
 
-// As with the best point, a tie goes to the earlier request.
-fn has_better_nearby(
-  tiling: Tiling,
-  outcomes: Outcomes,
-  id: Size,
-  value: F64,
-  separation: F64,
-) -> Bool {
-  claim result or is_best_nearby(tiling, outcomes, id, value, separation)
-  claim if result {
-    any other: Size {
-      outcomes.value(other) is some(rival) and (rival, other) < (value, id)
-    }
-  }
-
-  nearby = surroundings(tiling.tiles[id], tiling.range, separation)
-  tiling.any_touching(nearby, other => {
-    outcomes.value(other) is some(rival)
-      and (rival, other) < (value, id)
-      and is_centered_in(tiling.tiles[other], nearby)
-  })
-}
-
-// Returns the edges of the region that's within `separation` of a tile's center.
-fn surroundings(tile: Tile, range: Tile, separation: F64) -> List<(F64, F64)> {
-  List.filled_by(range.sides.size, axis => {
-    stretch_around(tile.sides[axis].center, range.sides[axis], separation)
-  })
-}
-
-fn stretch_around(center: F64, whole: Side, separation: F64) -> (F64, F64) {
-  (low, high) = (separation * whole.low, separation * whole.high)
-  reach = high - low
-  if reach.is_finite() { return (center - reach, center + reach) }
-
-  // A reach that overflows may still end inside the range.
-  (center - high + low, center + high - low)
-}
-
-fn is_centered_in(tile: Tile, region: [(F64, F64)]) -> Bool {
-  for axis, (low, high) in region {
-    if not (low <= tile.sides[axis].center <= high) { return false }
-  }
-
-  true
-}
-
 // The claims above are written in these terms.
 
-// Whether a point has a value, the tiles don't lead downhill from it, and no better point is close.
-pub spec fn is_bottom(tiling: Tiling, outcomes: Outcomes, id: Size, separation: F64) -> Bool {
-  outcomes.value(id) is some(value)
-    and (any floor: List<Size> {
-      floor.has(id) and is_valley_floor(tiling, outcomes, floor, value)
-    })
-    and is_best_nearby(tiling, outcomes, id, value, separation)
+// Whether a point is a descent's lowest or the tiles don't lead downhill from it, no descent has
+// left it behind, and no better point is close.
+pub spec fn is_bottom(ledger: Ledger, descents: [Descent], id: Size, separation: F64) -> Bool {
+  is_low_point(ledger, descents, id) and is_best_nearby(ledger, id, separation)
+}
+
+spec fn is_low_point(ledger: Ledger, descents: [Descent], id: Size) -> Bool {
+  (is_on_floor(ledger, id) or any descent in descents { descent.lowest == id })
+    and every descent in descents { descent.start != id or descent.lowest == id }
+}
+
+spec fn is_on_floor(ledger: Ledger, id: Size) -> Bool {
+  ledger.outcomes.value(id) is some(value) and any tile, center_id in ledger.center_ids {
+    center_id == id and any floor: List<Size> {
+      floor.has(tile)
+        and is_valley_floor(ledger.division.tiling, ledger.division.outcomes, floor, value)
+    }
+  }
 }
 
 // Whether some tiles all have one height, and every other tile that touches them is higher.
@@ -201,40 +174,6 @@ spec fn is_valley_floor(tiling: Tiling, outcomes: Outcomes, floor: [Size], value
       }
     }
   }
-}
-
-spec fn is_best_nearby(
-  tiling: Tiling,
-  outcomes: Outcomes,
-  id: Size,
-  value: F64,
-  separation: F64,
-) -> Bool {
-  every other: Size {
-    if outcomes.value(other) is some(rival) and is_close(tiling, id, other, separation) {
-      not (rival < value or (rival == value and other < id))
-    }
-  }
-}
-
-// Whether another tile's center is within `separation` of this one's, in every parameter. This
-// leaves out a reach that overflows, which is only tested.
-spec fn is_close(tiling: Tiling, id: Size, other: Size, separation: F64) -> Bool {
-  tile = tiling.tiles.get(id) else return false
-  rival = tiling.tiles.get(other) else return false
-  tile.sides.size == tiling.range.sides.size
-    and rival.sides.size == tiling.range.sides.size
-    and every axis, whole in tiling.range.sides {
-      is_in_reach(
-        rival.sides[axis].center,
-        tile.sides[axis].center,
-        separation * whole.high - separation * whole.low,
-      )
-    }
-}
-
-spec fn is_in_reach(x: F64, center: F64, reach: F64) -> Bool {
-  reach.is_finite() and center - reach <= x <= center + reach
 }
 
 spec fn touch(tiling: Tiling, id: Size, other: Size) -> Bool {

@@ -1,6 +1,9 @@
 import boxsearch { Bounds, Region, Sample, Search }
 import math { pi }
-import ./functions { Standard, cube, distance, searched, shekel5_wells }
+import ./functions {
+  Standard, cube, distance, finish, himmelblau, rosenbrock, rosenbrock_bounds, searched,
+  shekel5_wells,
+}
 
 test "Branin's three equal dips are each reported once" {
   dips =
@@ -197,4 +200,46 @@ test "two dips are told apart by any one parameter, as a fraction of its own ran
   })
 
   expect search.dips(0.35).size == 2 and search.dips(0.45).size == 1
+}
+
+test "the nine dips in Rosenbrock's valley become one when they're followed" {
+  var search = searched(rosenbrock_bounds, 200, point => rosenbrock(point))
+  before = search.dips()
+  expect before.size == 9 and search.follow(20) == 9
+  expect search.dips() == before and search.descents().map(descent => descent.start) == before
+
+  finish(edit search, point => rosenbrock(point))
+  expect search.descents().all(descent => descent.status is :settled)
+  expect search.request_count() <= 6000
+  expect search.dips() is [dip] and distance(dip.point, [1.0, 1.0]) <= 1e-4
+  expect search.follow(20) == 0
+}
+
+test "Himmelblau's four dips are each followed to the bottom, and the boxes go on as before" {
+  var search = searched(cube(2, -5.0, 5.0), 200, point => himmelblau(point))
+  var plain = copy search
+  expect search.follow(4) == 4
+  finish(edit search, point => himmelblau(point))
+  for bottom in [[3.0, 2.0], [-2.805118, 3.131313], [-3.779310, -3.283186], [3.584428, -1.848127]] {
+    expect search.dips()[..4].any(dip => distance(dip.point, bottom) <= 1e-5)
+  }
+
+  grow_to_1000_boxes(edit search)
+  grow_to_1000_boxes(edit plain)
+  expect search.boxes() == plain.boxes()
+}
+
+fn grow_to_1000_boxes(edit search: Search) {
+  while search.boxes().size < 1000 {
+    for request in search.ask() { search.tell(request.id, himmelblau(request.point)) }
+  }
+}
+
+test "a descent's lowest point replaces its start, even if that was an earlier descent's lowest" {
+  var search = searched(cube(2, 0.0, 1.0), 1, _ => 0.0)
+  for value in [-1.0, -2.0] {
+    expect search.follow(5, separation: 0.0, allowance: 1) == 1
+    search.run(1, _ => value)
+    expect search.dips(0.0).map(dip => dip.value) == [value]
+  }
 }

@@ -1,0 +1,86 @@
+// Says whether a point has a better one close to it, of either kind.
+
+import ./ledger { Ledger }
+import ./side { Side }
+import ./tiling { Tile }
+
+pub fn has_better_nearby(ledger: Ledger, id: Size, separation: F64) -> Bool {
+  proved require ledger.outcomes.value(id) is not none
+  claim result or is_best_nearby(ledger, id, separation)
+  claim if result { ledger.outcomes.best_id != id }
+
+  tiling = ledger.division.tiling
+  region = surroundings(ledger.point(id), tiling.range, separation)
+  has_better_center = tiling.any_touching(region, tile => {
+    ledger.outcomes.is_better(ledger.center_ids[tile], id)
+      and is_in(tiling.tiles[tile].center(), region)
+  })
+
+  has_better_center or has_better_step(ledger, id, region)
+}
+
+fn has_better_step(ledger: Ledger, id: Size, region: [(F64, F64)]) -> Bool {
+  for other, entry in ledger.entries {
+    if entry is :step(point) and ledger.outcomes.is_better(other, id) and is_in(point, region) {
+      return true
+    }
+  }
+
+  false
+}
+
+// Returns the edges of the region that's within `separation` of a point.
+fn surroundings(point: [F64], range: Tile, separation: F64) -> List<(F64, F64)> {
+  List.filled_by(
+    range.sides.size,
+    axis => stretch_around(point[axis], range.sides[axis], separation),
+  )
+}
+
+fn stretch_around(center: F64, whole: Side, separation: F64) -> (F64, F64) {
+  (low, high) = (separation * whole.low, separation * whole.high)
+  reach = high - low
+  if reach.is_finite() { return (center - reach, center + reach) }
+
+  // A reach that overflows may still end inside the range.
+  (center - high + low, center + high - low)
+}
+
+fn is_in(point: [F64], region: [(F64, F64)]) -> Bool {
+  for axis, (low, high) in region {
+    if not (low <= point[axis] <= high) { return false }
+  }
+
+  true
+}
+
+// The claims above are written in these terms.
+
+// As with the best point, a tie goes to the earlier request.
+pub spec fn is_best_nearby(ledger: Ledger, id: Size, separation: F64) -> Bool {
+  ledger.outcomes.value(id) is some(value) and every other: Size {
+    if ledger.outcomes.value(other) is some(rival)
+        and is_close(
+          ledger.point_of(other),
+          ledger.point_of(id),
+          ledger.division.tiling.range,
+          separation,
+        ) {
+      not (rival < value or (rival == value and other < id))
+    }
+  }
+}
+
+// Whether a point is within `separation` of a center, in every parameter. This leaves out a reach
+// that overflows, which is only tested.
+spec fn is_close(point: [F64], center: [F64], range: Tile, separation: F64) -> Bool {
+  point.size == range.sides.size
+    and center.size == range.sides.size
+    and every axis, whole in range.sides {
+      is_in_reach(point[axis], center[axis], separation * whole.high - separation * whole.low)
+    }
+}
+
+spec fn is_in_reach(x: F64, center: F64, reach: F64) -> Bool {
+  reach.is_finite() and center - reach <= x <= center + reach
+}
