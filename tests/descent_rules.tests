@@ -1,0 +1,138 @@
+// The rules that must hold with descents, on awkward ranges and values, and with late answers.
+
+import boxsearch { Bounds, Descent, Region }
+import random
+import ./caller { Caller, Precision, Range, Terrain }
+import ./functions { is_descending }
+
+type Step = ask(u8) | answer(u8) | rounds(u8) | follow(u8, Precision, u8)
+type Steps = List<Step> where it.size <= 20
+
+test "descents end, and keep their rules, for any calls" (terrain: Terrain, steps: Steps) {
+  for range in Range.all {
+    var caller = Caller(range.bounds()), settings = List<(F64, Size)>()
+    for step in [Step.rounds(3)] + steps {
+      match step {
+        :ask(limit) => caller.ask(Size(limit))
+        :answer(pick) => if not caller.waiting.is_empty() {
+          caller.answer(Int(pick) % caller.waiting.size, terrain)
+        }
+        :rounds(count) => for _ in 0..count % 8 {
+          caller.ask(30)
+          caller.answer_all(terrain)
+        }
+        :follow(count, precision, allowance) => {
+          started = caller.search.follow(1 + count % 5, 0.0, precision.tolerance, Size(allowance))
+          settings.grow_by(started, (precision.tolerance, allowance))
+        }
+      }
+
+      expect_rules(caller, settings)
+    }
+
+    // Each batch has a point from each descent that's going, or one that it shares.
+    caller.ask(none)
+    for _ in 0..settings.sum(((_, allowance)) => allowance) {
+      caller.answer_all(terrain)
+      if is_descending(caller.search) { caller.ask(none) }
+    }
+
+    caller.answer_all(terrain)
+    expect not is_descending(caller.search)
+    expect_rules(caller, settings)
+  }
+}
+
+fn expect_rules(caller: Caller, settings: [(F64, Size)]) {
+  search = caller.search
+  samples = List.filled_by(caller.points.size, id => Size(id)).filter_map(id => caller.sample(id))
+  expect search.best() == samples.min_by(sample => sample.value)
+  expect search.dips().first() == search.best()
+
+  var center_count = 0
+  for box in search.boxes() {
+    id = caller.points.find(box.center)
+    expect box.value == if id is some(requested) { caller.sample(requested)?.value } else { none }
+    if id is not none { center_count += 1 }
+  }
+
+  descents = search.descents()
+  expect descents.size == settings.size
+  expect center_count + descents.sum(descent => descent.request_count) >= caller.points.size
+  for at, (tolerance, allowance) in settings {
+    descent = descents[at]
+    expect samples.has(descent.lowest) and descent.lowest.value <= descent.start.value
+    expect descent.request_count <= allowance
+    if descent.status is :run_out { expect descent.request_count == allowance }
+    if descent.status is :settled { expect_settled(caller, descent, tolerance) }
+  }
+}
+
+fn expect_settled(caller: Caller, descent: Descent, tolerance: F64) {
+  for axis, range in caller.bounds {
+    for fraction in [tolerance, -tolerance] {
+      var point = copy descent.lowest.point
+      point[axis] = moved(point[axis], fraction, range).clamp(range.low, range.high)
+      answer = caller.answers.get(caller.id_of(point)) else panic("{point} has no answer")
+      if answer is some(value) { expect value >= descent.lowest.value }
+    }
+  }
+}
+
+fn moved(x: F64, fraction: F64, range: Bounds) -> F64 {
+  if range.high == F64.max_value() { return 2.0 * (x / 2.0 + fraction * range.high) }
+  x + fraction * (range.high - range.low)
+}
+
+// Follows the dips after every 40 requests. With a seed, the batches are small and shuffled.
+fn in_batches(range: Range, terrain: Terrain, precision: Precision, seed: u64?) -> Caller {
+  var caller = Caller(range.bounds()), rng = random.new(seed else 0)
+  for total in 40..=240 by 40 {
+    while caller.points.size < total {
+      left = total - caller.points.size
+      caller.ask(if seed is none { left } else { min(left, 1 + rng.below(4)) })
+      if caller.waiting.is_empty() { break }
+      while not caller.waiting.is_empty() {
+        caller.answer(if seed is none { 0 } else { rng.below(caller.waiting.size) }, terrain)
+      }
+    }
+
+    _ = caller.search.follow(5, 0.0, precision.tolerance, total / 8)
+  }
+
+  caller
+}
+
+test "descents don't make the points depend on the batches or the answers' order" (
+  terrain: Terrain,
+  precision: Precision,
+  seed: u64,
+) {
+  for range in Range.all {
+    whole = in_batches(range, terrain, precision, none)
+    pieces = in_batches(range, terrain, precision, seed)
+    expect pieces.points == whole.points and pieces.search.descents() == whole.search.descents()
+  }
+}
+
+fn grown_to(edit caller: Caller, count: Size, terrain: Terrain) -> List<Region> {
+  while caller.search.boxes().size < count {
+    caller.ask(none)
+    if caller.waiting.is_empty() { break }
+    caller.answer_all(terrain)
+  }
+
+  caller.search.boxes()
+}
+
+test "descents don't steer the boxes" (terrain: Terrain, precision: Precision) {
+  if terrain is :falling { return }  // Its values would differ between the two searches.
+  for range in Range.all {
+    var followed = Caller(range.bounds()), plain = Caller(range.bounds())
+    for count in [2, 10, 40, 300] {
+      boxes = grown_to(edit followed, count, terrain)
+      expect boxes == grown_to(edit plain, boxes.size, terrain)
+      _ = followed.search.follow(4, 0.0, precision.tolerance, 30)
+    }
+  }
+}
