@@ -1,5 +1,6 @@
 import boxsearch { Bounds, Region, Sample, Search }
 import math { pi }
+import ./caller { Caller, Precision, Range, Terrain }
 import ./functions {
   Standard, cube, distance, finish, himmelblau, rosenbrock, rosenbrock_bounds, searched,
   shekel5_wells,
@@ -85,9 +86,9 @@ fn touch(a: Region, b: Region) -> Bool {
   }
 }
 
-fn are_near(a: Region, b: Region, bounds: [Bounds], separation: F64) -> Bool {
+fn are_near(a: [F64], b: [F64], bounds: [Bounds], separation: F64) -> Bool {
   every axis, range in bounds {
-    (a.center[axis] - b.center[axis]).abs() <= separation * (range.high - range.low)
+    (a[axis] - b[axis]).abs() <= separation * (range.high - range.low)
   }
 }
 
@@ -133,7 +134,7 @@ fn plain_dips(boxes: [Region], requested: Size, bounds: [Bounds], separation: F6
     var is_beaten = false
     for other_id, other in boxes {
       rival = other.value else continue
-      is_near = other_id < requested and are_near(box, other, bounds, separation)
+      is_near = other_id < requested and are_near(box.center, other.center, bounds, separation)
       if (rival, other_id) < (value, id) and (is_near or downhill.has(other_id)) {
         is_beaten = true
       }
@@ -241,5 +242,61 @@ test "a descent's lowest point replaces its start, even if that was an earlier d
     expect search.follow(5, separation: 0.0, allowance: 1) == 1
     search.run(1, _ => value)
     expect search.dips(0.0).map(dip => dip.value) == [value]
+  }
+}
+
+// The ids of the centers from which no box that's downhill has a better one.
+fn plain_floors(caller: Caller) -> List<Size> {
+  boxes = caller.search.boxes()
+  var floors = List<Size>()
+  for at, box in boxes {
+    id = caller.id_of(box.center)
+    is_floor = downhill_from(boxes, at).all(other => {
+      boxes[other].value == box.value and caller.id_of(boxes[other].center) >= id
+    })
+
+    if is_floor { floors.push(id) }
+  }
+
+  floors
+}
+
+fn plain_dips_with_descents(caller: Caller, separation: F64) -> List<Sample> {
+  (descents, floors) = (caller.search.descents(), plain_floors(caller))
+  var dips = List<Sample>()
+  for id in 0..caller.points.size {
+    sample = caller.sample(id) else continue
+    if not floors.has(id) and not descents.any(descent => descent.lowest == sample) { continue }
+    if descents.any(descent => descent.start == sample and descent.lowest != sample) { continue }
+
+    is_beaten = any other_id in 0..caller.points.size {
+      caller.sample(other_id) is some(other)
+        and (other.value, other_id) < (sample.value, id)
+        and are_near(sample.point, other.point, caller.bounds, separation)
+    }
+
+    if not is_beaten { dips.push(sample) }
+  }
+
+  dips.sorted_by(dip => dip.value)
+}
+
+test "with descents, the dips are those that a plain search of all the points finds" (
+  terrain: Terrain,
+  turns: [(Precision, u8); 4],
+) {
+  for range in [Range.line, :uneven, :whole_numbers] {
+    var caller = Caller(range.bounds())
+    for (precision, allowance) in turns {
+      _ = caller.search.follow(4, 0.0, precision.tolerance, Size(allowance % 10))
+      for _ in 0..8 {
+        caller.ask(none)
+        caller.answer_all(terrain)
+      }
+
+      for separation in [0.0, 0.25] {
+        expect caller.search.dips(separation) == plain_dips_with_descents(caller, separation)
+      }
+    }
   }
 }
