@@ -251,14 +251,26 @@ fn plain_floors(caller: Caller) -> List<Size> {
   var floors = List<Size>()
   for at, box in boxes {
     id = caller.id_of(box.center)
-    is_floor = downhill_from(boxes, at).all(other => {
-      boxes[other].value == box.value and caller.id_of(boxes[other].center) >= id
-    })
+    if box.value is none { continue }
 
+    // This spares most boxes the long search.
+    if boxes.any(
+      other => other.value is not none and touch(box, other) and is_better(caller, other, box)
+    ) {
+      continue
+    }
+
+    is_floor = not downhill_from(boxes, at).any(other => is_better(caller, boxes[other], box))
     if is_floor { floors.push(id) }
   }
 
   floors
+}
+
+fn is_better(caller: Caller, a: Region, b: Region) -> Bool {
+  a.value is some(value)
+    and b.value is some(rival)
+    and (value, caller.id_of(a.center)) < (rival, caller.id_of(b.center))
 }
 
 fn plain_dips_with_descents(caller: Caller, separation: F64) -> List<Sample> {
