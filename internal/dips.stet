@@ -2,7 +2,7 @@
 
 import ./descent { Descent }
 import ./ledger { Ledger }
-import ./nearby { has_better_nearby, is_best_nearby }
+import ./nearby { has_better_nearby, is_best_nearby, steps_by_tile }
 import ./outcomes { Outcomes }
 import ./tiling { Tiling }
 
@@ -15,11 +15,12 @@ pub fn find(ledger: Ledger, descents: [Descent], separation: F64) -> List<Size> 
   claim every id in result { is_bottom(ledger, descents, id, separation) }
   claim result.first() == ledger.outcomes.best_id
 
+  steps = steps_by_tile(ledger)
   var bottoms = List<(F64, Size)>()
   for id in low_points(ledger, descents) {
     // A better point is usually very close, and looking there first avoids a crowded dip's others.
     is_beaten =
-      [1e-6, 1e-4, 1e-2, 1.0].any(scale => has_better_nearby(ledger, id, scale * separation))
+      [1e-6, 1e-4, 1e-2, 1.0].any(scale => has_better_nearby(ledger, steps, id, scale * separation))
     if not is_beaten { bottoms.push((ledger.value(id), id)) }
   }
 

@@ -4,29 +4,35 @@ import ./ledger { Ledger }
 import ./side { Side }
 import ./tiling { Tile }
 
-pub fn has_better_nearby(ledger: Ledger, id: Size, separation: F64) -> Bool {
+// The ids of the descents' steps in each tile, so that a search of the tiling finds them too.
+pub type StepsByTile = Map<Size, List<Size>>
+
+pub fn steps_by_tile(ledger: Ledger) -> StepsByTile {
+  var steps: StepsByTile = Map()
+  for id, entry in ledger.entries {
+    :step(point) = entry else continue
+    for tile in ledger.division.tiling.tiles_at(point) { steps.get_or_insert(tile, []).push(id) }
+  }
+
+  steps
+}
+
+pub fn has_better_nearby(ledger: Ledger, steps: StepsByTile, id: Size, separation: F64) -> Bool {
   proved require ledger.outcomes.value(id) is not none
   claim result or is_best_nearby(ledger, id, separation)
   claim if result { ledger.outcomes.best_id != id }
 
   tiling = ledger.division.tiling
   region = surroundings(ledger.point(id), tiling.range, separation)
-  has_better_center = tiling.any_touching(region, tile => {
-    ledger.outcomes.is_better(ledger.center_ids[tile], id)
-      and is_in(tiling.tiles[tile].center(), region)
+  tiling.any_touching(region, tile => {
+    is_rival(ledger, ledger.center_ids[tile], id, region)
+      or (steps.get(tile) is some(others)
+        and others.any(other => is_rival(ledger, other, id, region)))
   })
-
-  has_better_center or has_better_step(ledger, id, region)
 }
 
-fn has_better_step(ledger: Ledger, id: Size, region: [(F64, F64)]) -> Bool {
-  for other, entry in ledger.entries {
-    if entry is :step(point) and ledger.outcomes.is_better(other, id) and is_in(point, region) {
-      return true
-    }
-  }
-
-  false
+fn is_rival(ledger: Ledger, other: Size, id: Size, region: [(F64, F64)]) -> Bool {
+  ledger.outcomes.is_better(other, id) and is_in(ledger.point(other), region)
 }
 
 // Returns the edges of the region that's within `separation` of a point.

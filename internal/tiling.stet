@@ -184,6 +184,15 @@ pub fn Tiling.neighbors(self, id: Size) -> List<Size> {
   @all_touching(@tiles[id].edges(), id)
 }
 
+// Returns the tile that has this point of the range, and any others whose edges it's on.
+pub fn Tiling.tiles_at(self, point: [F64]) -> List<Size> {
+  claim every id, tile in @tiles {
+    if tile.has(point) { result.has(id) }
+  }
+
+  @all_touching(point.map(x => (x, x)), none)
+}
+
 // Returns the tile whose center is this point of the range, if there is one.
 pub fn Tiling.find_center(self, point: [F64]) -> Size? {
   claim if result is some(id) {
@@ -192,7 +201,7 @@ pub fn Tiling.find_center(self, point: [F64]) -> Size? {
     every tile in @tiles { tile.point() != point }
   }
 
-  for id in @all_touching(point.map(x => (x, x)), none) {
+  for id in @tiles_at(point) {
     if @tiles[id].center() == point { return id }
   }
 
@@ -203,7 +212,7 @@ pub fn Tiling.find_center(self, point: [F64]) -> Size? {
 // as a fraction of the range's.
 pub fn Tiling.scale_at(self, point: [F64]) -> F64 {
   var longest = 0.0
-  for id in @all_touching(point.map(x => (x, x)), none) {
+  for id in @tiles_at(point) {
     for axis in @tiles[id].divisible_axes() {
       longest = max(longest, F64(3).powi(-@tiles[id].sides[axis].depth))
     }

@@ -1,5 +1,5 @@
 // Runs long searches in which a third of the evaluations fail, which is the slowest case for the
-// dips and the lower bound.
+// dips and the lower bound, and one with thousands of descents.
 
 import math { tau }
 
@@ -24,10 +24,31 @@ fn checked_search(parameter_count: Size, budget: Size) -> Search {
   search
 }
 
+fn ripples(point: [F64]) -> F64 { point.sum(x => 1e-5 * x * x - (tau * x).cos()) }
+
+fn follow_every_dip() {
+  var search = Search(List.filled(2, Bounds { low: -29.4, high: 30.4 }))
+  search.run(300_000, point => ripples(point))
+  started = search.follow(10_000, separation: 0.001)
+  if started != 3600 { panic("followed {started} dips, and there are 3,600") }
+
+  search.run(400_000, point => ripples(point))
+  if search.descents().any(descent => descent.status is not :settled) {
+    panic("a descent hasn't settled")
+  }
+
+  dips = search.dips(0.001)
+  if dips.size != started { panic("{dips.size} dips are left") }
+  if dips.any(dip => dip.point.any(x => (x - x.round()).abs() > 2e-5)) {
+    panic("a dip is misplaced")
+  }
+}
+
 fn main() {
   dips = checked_search(2, 1_000_000).dips()
   if dips.size != 100 { panic("found {dips.size} dips, and there are 100") }
   if dips[0].value > 1e-9 { panic("the best value is only {dips[0].value}") }
 
   _ = checked_search(10, 20_000)
+  follow_every_dip()
 }
