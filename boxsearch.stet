@@ -74,6 +74,8 @@ UnexpectedAnswer is Shown {
 pub type TooSteep = steepness.TooSteep
 
 pub type Search { ledger: Ledger, followers: Descents = Descents() }
+  claim @ledger.has_every_center()
+  claim descents.fit(@followers.all, @ledger) and descents.are_up_to_date(@followers.all, @ledger)
 
 pub fn Search.new(bounds: [Bounds]) -> Search fails InvalidBounds {
   claim succeeds == every range in bounds {
@@ -110,10 +112,12 @@ pub fn Search.ask(edit self, limit: Size? = none) -> List<Request> {
 
   claim if limit is some(most) { result.size <= most }
   claim @has_requested_all() or limit == result.size
-  claim if result.is_empty() and limit != 0 { not (old self).has_more() and not @has_more() }
+  claim if result.is_empty() and limit != 0 { (old self).has_requested_all() and not @has_more() }
 
   // Each round splits one of the largest boxes, however bad it looks, so none waits forever.
-  claim if (old self).has_requested_all() and (old self).has_more() {
+  claim if (old self).has_requested_all()
+      and (old self).can_split_any()
+      and not (old self).has_a_step_to_take() {
     @has_split_a_largest(old self)
   }
 
@@ -125,13 +129,35 @@ pub fn Search.ask(edit self, limit: Size? = none) -> List<Request> {
   }
 
   if @ledger.held_back() == 0 { @followers.enter_steps(edit @ledger) }
+  spec stepped = @ledger
   @ledger.divide()
 
-  ready = @ledger.held_back()
+  batch = request_held_back(edit @ledger, limit)
+  proof descents.all_still_fit(@followers.all, stepped, @ledger)
+  batch
+}
+
+fn request_held_back(edit points: Ledger, limit: Size?) -> List<Request> {
+  claim points.continues(old points)
+    and identical(points.division, old points.division)
+    and identical(points.entries, old points.entries)
+  claim result.size == min((old points).held_back(), limit else (old points).held_back())
+  claim points.outcomes.all.size == old points.outcomes.all.size + result.size
+  claim every id, outcome in points.outcomes.all {
+    identical(outcome, (old points.outcomes.all).get(id) else :waiting)
+  }
+
+  claim every at, request in result {
+    request.id == old points.outcomes.all.size + at
+      and identical(request.point, points.point_of(request.id))
+      and points.division.tiling.range.has(request.point)
+  }
+
+  ready = points.held_back()
   var batch = List<Request>()
   for _ in 0..min(ready, limit else ready) {
-    id = @ledger.open()
-    batch.push(Request { id, point: @ledger.point(id) })
+    id = points.open()
+    batch.push(Request { id, point: points.point(id) })
   }
 
   batch
@@ -162,6 +188,7 @@ pub fn Search.tell(edit self, id: Size, value: F64?) fails UnexpectedAnswer {
   if @ledger.outcomes.all[id] is not :waiting { fail :already_answered(id) }
 
   @ledger.record(id, value)
+  proof descents.all_still_fit(@followers.all, old @ledger, @ledger)
   @followers.resume(@ledger, id)
 }
 
@@ -260,6 +287,12 @@ pub fn Search.lower_bound(self, limit: Steepness) -> F64? fails TooSteep {
     (result is none) == every id: Size { @value_of(id) is none }
   }
 
+  claim if succeeds and result is some(bound) {
+    every id: Size {
+      if @value_of(id) is some(value) { not (bound > value) }
+    }
+  }
+
   // To go below the bound anywhere, the function would have to fall too steeply from a known value.
   claim if succeeds and result is some(bound) and hypot_keeps_order() {
     every point: List<F64> {
@@ -272,13 +305,8 @@ pub fn Search.lower_bound(self, limit: Steepness) -> F64? fails TooSteep {
     }
   }
 
-  proof tiling.has_no_gap(@ledger.division.tiling)
   steepness.check(@ledger, limit)
-  by_boxes = try steepness.lower_bound(@ledger.division.tiling, @ledger.division.outcomes, limit)
-
-  // A descent can get below the boxes' bound by as much as the check puts down to rounding.
-  best = @best() else panic("a box has a value")
-  min(by_boxes, best.value)
+  steepness.lower_bound(@ledger, limit)
 }
 
 // Returns the boxes that the range is divided into. Until a descent makes a request, each request's
@@ -349,6 +377,10 @@ pub spec fn Search.continues(self, earlier: Search) -> Bool {
 // for a cut.
 pub spec fn Search.can_split(self, box: Int) -> Bool { @ledger.division.can_split(box) }
 
+pub spec fn Search.can_split_any(self) -> Bool {
+  any box: Size { @can_split(box) }
+}
+
 // Whether no box that can be split is larger than this one.
 pub spec fn Search.is_largest(self, box: Int) -> Bool { @ledger.division.is_largest(box) }
 
@@ -356,10 +388,13 @@ pub spec fn Search.has_split_a_largest(self, earlier: Search) -> Bool {
   @ledger.division.has_split_a_largest(earlier.ledger.division)
 }
 
-// Whether every box's center has been requested, so that the next `ask` starts a round.
+// Whether no point is held back, so that every box's center has been requested.
 pub spec fn Search.has_requested_all(self) -> Bool { @ledger.held_back() == 0 }
 
-// Whether a box's center is still to be requested, or a box can be split.
+// Whether a descent needs a new point.
+pub spec fn Search.has_a_step_to_take(self) -> Bool { @followers.need_points() }
+
+// Whether a point is still to be requested, or a box can be split.
 pub spec fn Search.has_more(self) -> Bool {
-  not @has_requested_all() or any box: Size { @can_split(box) }
+  not @has_requested_all() or @has_a_step_to_take() or @can_split_any()
 }

@@ -1,10 +1,14 @@
 // Laws about whole searches, whatever calls they're made of. Users can't import this file.
 
-import ./boxsearch { Bounds, Region, Sample, Search, is_within }
+import ./boxsearch { Bounds, Fraction, Region, Sample, Search, Tolerance, is_within }
 
 // A `run` has a budget, and the answer to each request by its id. That can stand for any function,
 // even one that remembers its calls.
-pub type Call = ask(Size?) | tell(Size, F64?) | run(Size, List<F64?>)
+pub type Call =
+  | ask(Size?)
+  | tell(Size, F64?)
+  | run(Size, List<F64?>)
+  | follow(Size, Fraction, Tolerance, Size?)
 
 // What a caller would have written down: each point that it was given, and each finite value that
 // the search accepted, with its request's id.
@@ -79,6 +83,9 @@ pub fn make_calls(bounds: [Bounds], calls: [Call]) -> Diary {
         if answer is some(value) and value.is_finite() { successes.push((id, value)) }
         answer
       })
+      :follow(count, separation, tolerance, allowance) => {
+        _ = search.follow(count, separation, tolerance, allowance)
+      }
     }
   }
 

@@ -29,11 +29,20 @@ pub type Descent {
   pub readonly state: State,
   walk: Walk,
 }
+  claim @steps.size <= @allowance
+  claim if @state is :needs(_) { @steps.size < @allowance }
+  claim if @state is :run_out { @steps.size == @allowance }
 
 // One simplex's run, which is over when it has no patience left.
 type Walk { frame: Frame, simplex: Simplex, patience: Size }
 
 pub fn Descent.new(ledger: Ledger, start: Size, tolerance: F64, allowance: Size) -> Descent {
+  require ledger.outcomes.value(start) is not none
+  claim result.fits(ledger) and result.is_up_to_date(ledger)
+  claim result.start == start
+    and identical(result.tolerance, tolerance)
+    and result.allowance == allowance
+
   size = share_of_box * ledger.division.tiling.scale_at(ledger.point(start))
   walk = Walk(ledger, start, size, tolerance)
   var descent = Descent { start, lowest: start, tolerance, allowance, state: :waits(start), walk }
@@ -50,6 +59,14 @@ pub fn Descent.request_count(self, ledger: Ledger) -> Size {
 
 // Enters the point that the descent needs, unless another has just entered the same one.
 pub fn Descent.enter_step(edit self, edit ledger: Ledger) {
+  proved require @fits(ledger), @state is :needs(_)
+  claim @fits(ledger) and @is_up_to_date(ledger) and @state is not :needs(_)
+  claim ledger.adds_steps_to(old ledger)
+  claim every id in old @steps { @steps.has(id) }
+  claim every id, entry in ledger.entries {
+    identical((old ledger.entries).get(id), some(entry)) or @steps.has(id)
+  }
+
   @advance(ledger)
   :needs(point) = @state else return
   id = ledger.enter_step(point)
@@ -59,6 +76,9 @@ pub fn Descent.enter_step(edit self, edit ledger: Ledger) {
 
 // Goes on, if the answer that the descent was waiting for has come.
 pub fn Descent.resume(edit self, ledger: Ledger) {
+  proved require @fits(ledger)
+  claim @fits(ledger) and @is_up_to_date(ledger) and @steps == old @steps
+
   if @state is :waits(id) and ledger.outcomes.is_answered(id) {
     @learn(ledger, id)
     @advance(ledger)
@@ -67,7 +87,15 @@ pub fn Descent.resume(edit self, ledger: Ledger) {
 
 // Goes as far as the answers in the ledger allow.
 fn Descent.advance(edit self, ledger: Ledger) {
+  proved require @is_from(ledger), every id in @steps { @has_beaten(ledger, id) }
+  claim @fits(ledger) and @is_up_to_date(ledger) and every id in @steps { @has_beaten(ledger, id) }
+  claim if @state is :needs(point) {
+    ledger.division.tiling.range.has(point) and ledger.lacks(point)
+  }
+
   while @next_point(ledger) is some(point) {
+    invariant @is_from(ledger) and every id in @steps { @has_beaten(ledger, id) }
+
     id = ledger.find(point) else {
       @state = if @steps.size < @allowance { :needs(point) } else { :run_out }
       return
@@ -86,24 +114,54 @@ fn Descent.advance(edit self, ledger: Ledger) {
 
 // Returns none if every point around the lowest is known to be no better.
 fn Descent.next_point(self, ledger: Ledger) -> List<F64>? {
+  proved require @is_from(ledger)
+  claim if result is some(point) {
+    ledger.division.tiling.range.has(point)
+  } else {
+    @is_at_bottom(ledger)
+  }
+
   if @walk.patience > 0 { return @walk.frame.point_at(@walk.simplex.trial) }
 
-  lowest = ledger.point(@lowest)
-  for axis, side in ledger.division.tiling.range.sides {
-    for fraction in [@tolerance, -@tolerance] {
-      var point = copy lowest
-      point[axis] = side.nudged(lowest[axis], fraction)
-      id = ledger.find(point) else return point
-      if not ledger.outcomes.is_answered(id) or ledger.outcomes.is_better(id, @lowest) {
-        return point
-      }
+  for axis in 0..ledger.division.tiling.range.sides.size {
+    invariant every done in 0..axis {
+      is_no_lower(ledger, @lowest, done, @tolerance)
+        and is_no_lower(ledger, @lowest, done, -@tolerance)
     }
+
+    if unchecked(ledger, @lowest, axis, @tolerance) is some(point) { return point }
+    if unchecked(ledger, @lowest, axis, -@tolerance) is some(point) { return point }
   }
 
   none
 }
 
+// Returns the point that's a fraction of one range from the lowest, unless it's known to be no
+// better.
+fn unchecked(ledger: Ledger, lowest: Size, axis: Size, fraction: F64) -> List<F64>? {
+  claim if result is some(point) {
+    ledger.division.tiling.range.has(point)
+  } else {
+    is_no_lower(ledger, lowest, axis, fraction)
+  }
+
+  var point = ledger.point(lowest)
+  point[axis] = ledger.division.tiling.range.sides[axis].nudged(point[axis], fraction)
+  id = ledger.find(point) else return point
+  if ledger.outcomes.is_answered(id) and not ledger.outcomes.is_better(id, lowest) {
+    none
+  } else {
+    point
+  }
+}
+
 fn Descent.learn(edit self, ledger: Ledger, id: Size) {
+  proved require @is_from(ledger), ledger.outcomes.is_answered(id)
+  claim @is_from(ledger) and @has_beaten(ledger, id)
+  claim every other: Size {
+    if (old self).has_beaten(ledger, other) { @has_beaten(ledger, other) }
+  }
+
   is_better = ledger.outcomes.is_better(id, @lowest)
   if is_better { @lowest = id }
 
@@ -116,6 +174,8 @@ fn Descent.learn(edit self, ledger: Ledger, id: Size) {
 }
 
 fn Walk.new(ledger: Ledger, origin: Size, size: F64, tolerance: F64) -> Walk {
+  claim identical(result.frame.range, ledger.division.tiling.range)
+
   frame = Frame(ledger.division.tiling.range, ledger.point(origin), tolerance)
   steps = frame.first_steps(size)
   Walk {
@@ -129,4 +189,89 @@ fn Walk.tell(edit self, value: F64, is_lowest: Bool, tolerance: F64) {
   @simplex.tell(value)
   @patience = if is_lowest { patience_per_axis * @simplex.trial.size } else { @patience - 1 }
   if @simplex.is_within(tolerance) or has_come_around(@simplex.trial) { @patience = 0 }
+}
+
+// The claims above are written in these terms.
+
+// Whether what the descent says of itself is borne out by the ledger.
+pub spec fn Descent.fits(self, ledger: Ledger) -> Bool {
+  @is_from(ledger)
+    and (every id in @steps { @state == :waits(id) or @has_beaten(ledger, id) })
+    and (if @state is :waits(id) { id < ledger.entries.size })
+    and if @state is :settled { @is_at_bottom(ledger) }
+}
+
+// Whether the descent only waits for an answer that's still to come.
+pub spec fn Descent.is_up_to_date(self, ledger: Ledger) -> Bool {
+  if @state is :waits(id) { not ledger.outcomes.is_answered(id) }
+}
+
+// Whether the descent is in the ledger's range, and no higher than it began.
+spec fn Descent.is_from(self, ledger: Ledger) -> Bool {
+  identical(@walk.frame.range, ledger.division.tiling.range)
+    and ledger.outcomes.value(@start) is some(first)
+    and ledger.outcomes.value(@lowest) is some(least)
+    and (least < first or (least == first and @lowest <= @start))
+}
+
+pub spec fn Descent.has_left(self, id: Size) -> Bool { @start == id and @lowest != id }
+
+spec fn Descent.has_beaten(self, ledger: Ledger, id: Size) -> Bool {
+  ledger.outcomes.is_answered(id) and not ledger.outcomes.is_better(id, @lowest)
+}
+
+pub spec fn Descent.is_at_bottom(self, ledger: Ledger) -> Bool {
+  every axis in 0..ledger.division.tiling.range.sides.size {
+    is_no_lower(ledger, @lowest, axis, @tolerance)
+      and is_no_lower(ledger, @lowest, axis, -@tolerance)
+  }
+}
+
+// Whether the point that's a fraction of one range from the lowest has been answered, and isn't
+// lower.
+spec fn is_no_lower(ledger: Ledger, lowest: Size, axis: Int, fraction: F64) -> Bool {
+  any id in 0..ledger.outcomes.all.size {
+    ledger.point_of(id)
+        == beside(ledger.point_of(lowest), ledger.division.tiling.range, axis, fraction)
+      and ledger.outcomes.is_answered(id)
+      and not (ledger.outcomes.value(id) is some(value)
+        and ledger.outcomes.value(lowest) is some(least)
+        and value < least)
+  }
+}
+
+spec fn beside(point: [F64], range: Tile, axis: Int, fraction: F64) -> [F64] {
+  side = range.sides.get(axis) else return []
+  x = point.get(axis) else return []
+  point.with_item_at(axis, side.nudged(x, fraction))
+}
+
+pub proof fn still_fits(descent: Descent, earlier: Ledger, ledger: Ledger) {
+  require descent.fits(earlier), ledger.continues(earlier)
+  claim descent.fits(ledger)
+
+  prove every axis in 0..ledger.division.tiling.range.sides.size {
+    every fraction: F64 {
+      if is_no_lower(earlier, descent.lowest, axis, fraction) {
+        is_no_lower(ledger, descent.lowest, axis, fraction)
+      }
+    }
+  } by {
+    stays_no_lower(earlier, ledger, descent.lowest, axis, fraction)
+  }
+}
+
+proof fn stays_no_lower(earlier: Ledger, ledger: Ledger, lowest: Size, axis: Int, fraction: F64) {
+  require ledger.continues(earlier), earlier.outcomes.is_answered(lowest)
+  require is_no_lower(earlier, lowest, axis, fraction)
+  claim is_no_lower(ledger, lowest, axis, fraction)
+
+  prove identical(ledger.point_of(lowest), earlier.point_of(lowest))
+  prove every id in 0..earlier.outcomes.all.size {
+    if earlier.outcomes.is_answered(id) {
+      ledger.outcomes.is_answered(id)
+        and identical(ledger.outcomes.value(id), earlier.outcomes.value(id))
+        and identical(ledger.point_of(id), earlier.point_of(id))
+    }
+  }
 }

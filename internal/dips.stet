@@ -1,6 +1,7 @@
 // Picks out the distinct dips among the points that have been evaluated.
 
 import ./descent { Descent }
+import ./descents { are_up_to_date, best_is_kept, fit }
 import ./ledger { Ledger }
 import ./nearby { has_better_nearby, is_best_nearby, steps_by_tile }
 import ./outcomes { Outcomes }
@@ -12,15 +13,27 @@ import ./tiling { Tiling }
 // A center needs both tests. A large tile on a slope has no point near it, and a small one in a
 // narrow valley may only touch tiles whose centers are up the valley's walls.
 pub fn find(ledger: Ledger, descents: [Descent], separation: F64) -> List<Size> {
+  proved require ledger.has_every_center(), fit(descents, ledger), are_up_to_date(descents, ledger)
   claim every id in result { is_bottom(ledger, descents, id, separation) }
   claim result.first() == ledger.outcomes.best_id
 
   steps = steps_by_tile(ledger)
   var bottoms = List<(F64, Size)>()
-  for id in low_points(ledger, descents) {
+  ids = low_points(ledger, descents).keys()
+  for at, id in ids {
+    invariant every bottom in bottoms {
+      identical(ledger.outcomes.value(bottom.1), some(bottom.0))
+        and is_bottom(ledger, descents, bottom.1, separation)
+    }
+
+    invariant if ledger.outcomes.best_id is some(best) and ids[..at].has(best) {
+      any bottom in bottoms { bottom.1 == best }
+    }
+
     // A better point is usually very close, and looking there first avoids a crowded dip's others.
     is_beaten =
       [1e-6, 1e-4, 1e-2, 1.0].any(scale => has_better_nearby(ledger, steps, id, scale * separation))
+    prove is_beaten or is_best_nearby(ledger, id, separation)
     if not is_beaten { bottoms.push((ledger.value(id), id)) }
   }
 
@@ -29,9 +42,29 @@ pub fn find(ledger: Ledger, descents: [Descent], separation: F64) -> List<Size> 
 
 // A descent's lowest point takes the place of its start, which may be an earlier one's lowest.
 fn low_points(ledger: Ledger, descents: [Descent]) -> Set<Size> {
+  proved require ledger.has_every_center(), fit(descents, ledger), are_up_to_date(descents, ledger)
+  claim every id in result { is_low_point(ledger, descents, id) }
+
+  claim if ledger.outcomes.best_id is some(best) { result.has(best) }
+
+  proof best_is_kept(descents, ledger)
   var ids = Set.of(valley_floors(ledger))
-  for descent in descents { ids.add(descent.lowest) }
-  for descent in descents {
+  for at, descent in descents {
+    invariant every id in ids { is_candidate(ledger, descents, id) }
+    invariant if ledger.outcomes.best_id is some(best) {
+      ids.has(best) or any later in at..descents.size { descents[later].lowest == best }
+    }
+
+    ids.add(descent.lowest)
+  }
+
+  for at, descent in descents {
+    invariant every id in ids {
+      is_candidate(ledger, descents, id) and every done in 0..at { not descents[done].has_left(id) }
+    }
+
+    invariant if ledger.outcomes.best_id is some(best) { ids.has(best) }
+
     if descent.lowest != descent.start { _ = ids.swap_remove(descent.start) }
   }
 
@@ -40,12 +73,22 @@ fn low_points(ledger: Ledger, descents: [Descent]) -> Set<Size> {
 
 // Returns the id of the first point on each stretch of ground from which the tiles don't lead down.
 fn valley_floors(ledger: Ledger) -> List<Size> {
+  proved require ledger.has_every_center()
+  claim every id in result { is_on_floor(ledger, id) }
+  claim if ledger.outcomes.best_id is some(best) and ledger.entries[best] is :center(_) {
+    result.has(best)
+  }
+
   tiling = ledger.division.tiling
   outcomes = ledger.division.outcomes
   var floors = List<Size>(), is_visited = List.filled(tiling.tiles.size, false)
   for id, outcome in ledger.outcomes.all {
     invariant is_visited.size == tiling.tiles.size
       and has_whole_levels(tiling, outcomes, is_visited)
+    invariant every floor in floors { is_on_floor(ledger, floor) }
+    invariant if ledger.outcomes.best_id is some(best) and ledger.entries[best] is :center(tile) {
+      if id <= best { not is_visited[tile] } else { floors.has(best) }
+    }
 
     :value(value) = outcome else continue
     tile = ledger.tile_of(id) else continue
@@ -153,8 +196,12 @@ pub spec fn is_bottom(ledger: Ledger, descents: [Descent], id: Size, separation:
 }
 
 spec fn is_low_point(ledger: Ledger, descents: [Descent], id: Size) -> Bool {
-  (is_on_floor(ledger, id) or any descent in descents { descent.lowest == id })
-    and every descent in descents { descent.start != id or descent.lowest == id }
+  is_candidate(ledger, descents, id) and every descent in descents { not descent.has_left(id) }
+}
+
+spec fn is_candidate(ledger: Ledger, descents: [Descent], id: Size) -> Bool {
+  ledger.outcomes.value(id) is not none
+    and (is_on_floor(ledger, id) or any descent in descents { descent.lowest == id })
 }
 
 spec fn is_on_floor(ledger: Ledger, id: Size) -> Bool {

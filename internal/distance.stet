@@ -93,3 +93,33 @@ proof fn edge_is_farthest(shorter: F64, longer: F64, center: F64, x: F64, side: 
   prove 0.0 <= max(center - x, x - center) <= farthest
   prove is_in_order(shorter, max(center - x, x - center), longer, farthest)
 }
+
+// Equal points can differ in the sign of a zero.
+pub proof fn equal_points_are_as_far(a: [F64], twin: [F64], b: [F64]) {
+  require a == twin
+  claim identical(distance_between(a, b), distance_between(twin, b))
+
+  are_as_far_in(b.size, a, twin, b)
+}
+
+proof fn are_as_far_in(count: Int, a: [F64], twin: [F64], b: [F64]) {
+  require a == twin
+  claim identical(distance_in(count, a, b), distance_in(count, twin, b))
+
+  if count > 0 {
+    are_as_far_in(count - 1, a, twin, b)
+    legs_are_equal(
+      distance_in(count - 1, a, b),
+      a.get(count - 1) else 0.0,
+      twin.get(count - 1) else 0.0,
+      b.get(count - 1) else 0.0,
+    )
+  }
+}
+
+proof fn legs_are_equal(distance: F64, from: F64, twin: F64, to: F64) {
+  require from == twin
+  claim identical(with_leg(distance, from, to), with_leg(distance, twin, to))
+
+  prove identical(max(from - to, to - from), max(twin - to, to - twin))
+}

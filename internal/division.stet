@@ -61,6 +61,7 @@ pub fn Division.split_promising(edit self) {
     invariant every place, other in chosen {
       other < old @tiling.tiles.size
         and identical(@tiling.tiles[other], (old @tiling.tiles)[other]) == (place >= at)
+        and (old @tiling.tiles)[other].is_inside(@tiling.tiles[other]) == (place >= at)
     }
 
     invariant at > 0 or identical(@tiling, old @tiling)
@@ -134,12 +135,13 @@ fn axis_to_split(tile: Tile, focus: Focus, splits_by_axis: [Size]) -> Size {
 
 // The claims above are written in these terms.
 
-// Whether the range is what it was earlier, and each tile that there was has kept its center.
+// Whether the range is what it was earlier, and each tile that there was has kept its center, and
+// hasn't grown.
 pub spec fn Division.continues(self, earlier: Division) -> Bool {
   identical(@tiling.range, earlier.tiling.range)
     and earlier.tiling.tiles.size <= @tiling.tiles.size
     and every id, tile in earlier.tiling.tiles {
-      identical(@tiling.tiles[id].point(), tile.point())
+      identical(@tiling.tiles[id].point(), tile.point()) and @tiling.tiles[id].is_inside(tile)
     }
 }
 
@@ -157,7 +159,7 @@ pub spec fn Division.is_largest(self, id: Int) -> Bool {
 
 pub spec fn Division.has_split_a_largest(self, earlier: Division) -> Bool {
   any id in 0..@tiling.tiles.size {
-    earlier.is_largest(id) and not identical(@tiling.tiles[id], earlier.tiling.tiles[id])
+    earlier.is_largest(id) and not earlier.tiling.tiles[id].is_inside(@tiling.tiles[id])
   }
 }
 

@@ -10,9 +10,12 @@ import ./side { Side }
 import ./tiling { Tile }
 
 // Angles are measured from those of `origin`, so that a small move keeps all its digits.
-pub type Frame { range: Tile, origin: List<F64>, tolerance: F64 }
+pub type Frame { pub readonly range: Tile, origin: List<F64>, tolerance: F64 }
+  claim @range.has_all_edges() and @range.has(@origin)
 
 pub fn Frame.new(range: Tile, take origin: List<F64>, tolerance: F64) -> Frame {
+  proved require range.has_all_edges(), range.has(origin)
+
   Frame { range, origin, tolerance }
 }
 
@@ -30,8 +33,12 @@ pub fn Frame.first_steps(self, fraction: F64) -> List<F64> {
 }
 
 pub fn Frame.point_at(self, position: [F64]) -> List<F64> {
+  claim @range.has(result)
+
   var point = @origin
   for at, axis in @range.free_axes() {
+    invariant @range.has(point)
+
     side = @range.sides[axis]
     point[axis] = snapped(side, turned(side, point[axis], position[at]), @tolerance)
   }
@@ -54,6 +61,8 @@ pub fn Frame.distance_to(self, point: [F64]) -> F64 {
 
 // This uses sin²(a + t) − sin²(a) = sin(t)·sin(2a + t).
 fn turned(side: Side, x: F64, turn: F64) -> F64 {
+  claim side.low <= result <= side.high
+
   (below, above) = (side.fraction_between(side.low, x), side.fraction_between(x, side.high))
   angle = below.sqrt().atan2(above.sqrt())
   side.shifted(x, turn.sin() * (2.0 * angle + turn).sin())

@@ -2,16 +2,26 @@
 
 import ./ledger { Ledger }
 import ./side { Side }
-import ./tiling { Tile }
+import ./tiling { Tile, has_no_gap }
 
 // The ids of the descents' steps in each tile, so that a search of the tiling finds them too.
 pub type StepsByTile = Map<Size, List<Size>>
 
 pub fn steps_by_tile(ledger: Ledger) -> StepsByTile {
+  claim lists_all(ledger, result)
+
   var steps: StepsByTile = Map()
   for id, entry in ledger.entries {
+    invariant every done in 0..id { is_listed(ledger, steps, done) }
+
     :step(point) = entry else continue
-    for tile in ledger.division.tiling.tiles_at(point) { steps.get_or_insert(tile, []).push(id) }
+    tiles = ledger.division.tiling.tiles_at(point)
+    for at, tile in tiles {
+      invariant every done in 0..id { is_listed(ledger, steps, done) }
+      invariant every done in tiles[..at] { steps.get(done) is some(ids) and ids.has(id) }
+
+      steps.get_or_insert(tile, []).push(id)
+    }
   }
 
   steps
@@ -19,19 +29,72 @@ pub fn steps_by_tile(ledger: Ledger) -> StepsByTile {
 
 pub fn has_better_nearby(ledger: Ledger, steps: StepsByTile, id: Size, separation: F64) -> Bool {
   proved require ledger.outcomes.value(id) is not none
+  proved require ledger.has_every_center(), lists_all(ledger, steps)
   claim result or is_best_nearby(ledger, id, separation)
   claim if result { ledger.outcomes.best_id != id }
 
   tiling = ledger.division.tiling
   region = surroundings(ledger.point(id), tiling.range, separation)
-  tiling.any_touching(region, tile => {
-    is_rival(ledger, ledger.center_ids[tile], id, region)
-      or (steps.get(tile) is some(others)
-        and others.any(other => is_rival(ledger, other, id, region)))
-  })
+  prove every other in 0..ledger.entries.size {
+    if is_close(ledger.point_of(other), ledger.point_of(id), tiling.range, separation) {
+      lies_in(ledger.point_of(other), region)
+    }
+  }
+
+  has_better_in(ledger, steps, id, region)
 }
 
-fn is_rival(ledger: Ledger, other: Size, id: Size, region: [(F64, F64)]) -> Bool {
+fn has_better_in(ledger: Ledger, steps: StepsByTile, id: Size, region: [(F64, F64)]) -> Bool {
+  proved require ledger.has_every_center(), lists_all(ledger, steps)
+  proved require region.size == ledger.division.tiling.range.sides.size
+  claim result or every other in 0..ledger.entries.size { not is_rival(ledger, other, id, region) }
+  claim if result {
+    any other: Size { ledger.outcomes.is_better(other, id) }
+  }
+
+  prove every other in 0..ledger.entries.size {
+    if lies_in(ledger.point_of(other), region) { can_be_found(ledger, steps, other, region) }
+  } by {
+    is_in_a_tile(ledger, steps, other, region)
+  }
+
+  ledger.division.tiling.any_touching(
+    region,
+    tile => has_better_in_tile(ledger, steps, tile, id, region),
+  )
+}
+
+fn has_better_in_tile(
+  ledger: Ledger,
+  steps: StepsByTile,
+  tile: Size,
+  id: Size,
+  region: [(F64, F64)],
+) -> Bool {
+  require tile < ledger.center_ids.size, region.size == ledger.division.tiling.range.sides.size
+  claim never panics
+  claim result or every other: Size {
+    not (holds(ledger, steps, tile, other) and is_rival(ledger, other, id, region))
+  }
+
+  claim if result {
+    any other: Size { ledger.outcomes.is_better(other, id) }
+  }
+
+  if is_better_in(ledger, ledger.center_ids[tile], id, region) { return true }
+  others = steps.get(tile) else return false
+  others.any(other => is_better_in(ledger, other, id, region))
+}
+
+fn is_better_in(ledger: Ledger, other: Size, id: Size, region: [(F64, F64)]) -> Bool {
+  require region.size == ledger.division.tiling.range.sides.size
+  claim never panics
+  claim if result {
+    ledger.outcomes.is_better(other, id)
+  } else {
+    not is_rival(ledger, other, id, region)
+  }
+
   ledger.outcomes.is_better(other, id) and is_in(ledger.point(other), region)
 }
 
@@ -77,6 +140,36 @@ pub spec fn is_best_nearby(ledger: Ledger, id: Size, separation: F64) -> Bool {
   }
 }
 
+spec fn lists_all(ledger: Ledger, steps: StepsByTile) -> Bool {
+  every id in 0..ledger.entries.size { is_listed(ledger, steps, id) }
+}
+
+spec fn is_listed(ledger: Ledger, steps: StepsByTile, id: Size) -> Bool {
+  if ledger.entries.get(id) is some(:step(point)) {
+    every at, tile in ledger.division.tiling.tiles {
+      if tile.has(point) { steps.get(at) is some(ids) and ids.has(id) }
+    }
+  }
+}
+
+spec fn holds(ledger: Ledger, steps: StepsByTile, tile: Size, id: Size) -> Bool {
+  ledger.center_ids.get(tile) == id or (steps.get(tile) is some(ids) and ids.has(id))
+}
+
+spec fn can_be_found(ledger: Ledger, steps: StepsByTile, id: Size, region: [(F64, F64)]) -> Bool {
+  any at, tile in ledger.division.tiling.tiles {
+    tile.meets(region) and holds(ledger, steps, at, id)
+  }
+}
+
+spec fn is_rival(ledger: Ledger, other: Size, id: Size, region: [(F64, F64)]) -> Bool {
+  ledger.outcomes.is_better(other, id) and lies_in(ledger.point_of(other), region)
+}
+
+spec fn lies_in(point: [F64], region: [(F64, F64)]) -> Bool {
+  point.size == region.size and every axis, x in point { region[axis].0 <= x <= region[axis].1 }
+}
+
 // Whether a point is within `separation` of a center, in every parameter. This leaves out a reach
 // that overflows, which is only tested.
 spec fn is_close(point: [F64], center: [F64], range: Tile, separation: F64) -> Bool {
@@ -89,4 +182,16 @@ spec fn is_close(point: [F64], center: [F64], range: Tile, separation: F64) -> B
 
 spec fn is_in_reach(x: F64, center: F64, reach: F64) -> Bool {
   reach.is_finite() and center - reach <= x <= center + reach
+}
+
+proof fn is_in_a_tile(ledger: Ledger, steps: StepsByTile, id: Size, region: [(F64, F64)]) {
+  require id < ledger.entries.size,
+    is_listed(ledger, steps, id),
+    lies_in(ledger.point_of(id), region)
+  claim can_be_found(ledger, steps, id, region)
+
+  has_no_gap(ledger.division.tiling)
+  prove every tile in ledger.division.tiling.tiles {
+    if tile.has(ledger.point_of(id)) { tile.meets(region) }
+  }
 }

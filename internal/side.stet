@@ -36,15 +36,20 @@ pub fn Side.fraction_between(self, from: F64, to: F64) -> F64 {
 
 // Moves a number up by a fraction of the side's width, stopping at its ends.
 pub fn Side.shifted(self, x: F64, fraction: F64) -> F64 {
+  require x.is_finite(), fraction.abs() <= 1.0
+  claim @low <= result <= @high
+
   width = @high - @low
   if width.is_finite() { return (x + fraction * width).clamp(@low, @high) }
 
-  half = fraction * (@high / 2.0 - @low / 2.0)
+  half = fraction * @high / 2.0 - fraction * @low / 2.0
   (2.0 * (x / 2.0 + half)).clamp(@low, @high)
 }
 
 // The same, but a move that would be lost to rounding goes to the next float.
 pub fn Side.nudged(self, x: F64, fraction: F64) -> F64 {
+  claim @low <= result <= @high
+
   moved = @shifted(x, fraction)
   if moved != x { return moved }
   x.nextafter(if fraction > 0.0 { @high } else { @low })

@@ -1,11 +1,12 @@
 // What follows from a limit on how steep the function is (a Lipschitz constant).
 
 import ./distance {
-  between_points, distance_between, hypot_keeps_order, rounded_up, to_farthest_corner,
+  between_points, distance_between, equal_points_are_as_far, hypot_keeps_order, rounded_up,
+  to_farthest_corner,
 }
-import ./ledger { Ledger }
+import ./ledger { Ledger, centers_are_entered }
 import ./outcomes { Outcomes }
-import ./tiling { Tile, Tiling }
+import ./tiling { Tile, Tiling, has_no_gap }
 
 // How far the function's own rounding may throw a value off, as a fraction of the numbers involved.
 // Without it, two points that are a few floats apart would disprove a limit that's exactly right.
@@ -25,6 +26,8 @@ TooSteep is Shown {
 // Compares each point with the best one, and each center with the one whose tile it was cut from.
 // Comparing all pairs would take quadratic time.
 pub fn check(ledger: Ledger, limit: Steepness) fails TooSteep {
+  proved require ledger.has_every_center()
+
   best = ledger.outcomes.best_id else return
   for id in 0..ledger.outcomes.all.size {
     if ledger.tile_of(id) is some(tile) and ledger.division.tiling.parent(tile) is some(parent) {
@@ -60,8 +63,37 @@ fn noise_between(a: [F64], b: [F64], range: Tile) -> F64 {
 // Floats get no closer together below the smallest normal one, so rounding gets no smaller.
 fn noise_in(a: F64, b: F64) -> F64 { noise * max(max(a.abs(), b.abs()), F64.smallest_normal()) }
 
+// Returns the least that the function could be in the range, or none if no value is known.
+pub fn lower_bound(ledger: Ledger, limit: Steepness) -> F64? {
+  claim (result is none) == (ledger.outcomes.best_id is none)
+  claim if result is some(bound) and ledger.outcomes.best_id is some(best) {
+    not (bound > ledger.value(best))
+  }
+
+  claim if result is some(bound) and hypot_keeps_order() {
+    every point: List<F64> {
+      if ledger.division.tiling.range.has(point) { holds_at(ledger, limit, point, bound) }
+    }
+  }
+
+  best = ledger.value(try ledger.outcomes.best_id)
+  floor = lowest_floor(ledger.division.tiling, ledger.division.outcomes, limit)
+    else panic("the first value is always a center's")
+
+  prove every point: List<F64> {
+    if hypot_keeps_order() and ledger.division.tiling.range.has(point) {
+      holds_at(ledger, limit, point, floor)
+    }
+  } by {
+    floor_holds(ledger, limit, point, floor)
+  }
+
+  // A descent can get below the tiles' floor by as much as `check` puts down to rounding.
+  min(floor, best)
+}
+
 // Returns the least that the function could be in any tile, or none if no value is known.
-pub fn lower_bound(tiling: Tiling, outcomes: Outcomes, limit: Steepness) -> F64? {
+fn lowest_floor(tiling: Tiling, outcomes: Outcomes, limit: Steepness) -> F64? {
   claim (result is none) == (outcomes.best_id is none)
   claim if result is some(bound) {
     every tile in tiling.tiles { is_supported(tiling, outcomes, limit, tile, bound) }
@@ -179,5 +211,35 @@ spec fn is_supported(
 ) -> Bool {
   any id, witness in tiling.tiles {
     outcomes.all.get(id) is some(:value(value)) and is_floor(floor, tile, witness, value, limit)
+  }
+}
+
+// Whether some value that was reported keeps the function from going below `bound` at a point.
+pub spec fn holds_at(ledger: Ledger, limit: Steepness, point: [F64], bound: F64) -> Bool {
+  any id in 0..ledger.outcomes.all.size {
+    ledger.outcomes.value(id) is some(value)
+      and bound <= least_allowed(value, limit, distance_between(ledger.point_of(id), point))
+  }
+}
+
+proof fn floor_holds(ledger: Ledger, limit: Steepness, point: List<F64>, floor: F64) {
+  spec tiling = ledger.division.tiling
+
+  require hypot_keeps_order(), ledger.division.tiling.range.has(point)
+  require every tile in ledger.division.tiling.tiles {
+    is_supported(ledger.division.tiling, ledger.division.outcomes, limit, tile, floor)
+  }
+
+  claim holds_at(ledger, limit, point, floor)
+
+  has_no_gap(tiling)
+  centers_are_entered(ledger)
+  prove every tile, id in ledger.center_ids {
+    identical(
+      distance_between(ledger.point_of(id), point),
+      distance_between(tiling.tiles[tile].point(), point),
+    )
+  } by {
+    equal_points_are_as_far(ledger.point_of(id), tiling.tiles[tile].point(), point)
   }
 }

@@ -40,10 +40,14 @@ pub spec fn Tile.touches(self, other: Tile) -> Bool {
   }
 }
 
-spec fn Tile.is_inside(self, outer: Tile) -> Bool {
+pub spec fn Tile.is_inside(self, outer: Tile) -> Bool {
   outer.sides.size == @sides.size and every axis, side in @sides {
     outer.sides[axis].low <= side.low and side.high <= outer.sides[axis].high
   }
+}
+
+pub spec fn Tile.has_all_edges(self) -> Bool {
+  every side in @sides { side.includes_high }
 }
 
 pub spec fn Tile.is_divisible(self) -> Bool {
@@ -155,6 +159,8 @@ pub fn Tiling.split(edit self, id: Size, axis: Size) {
   claim every other in 0..old @tiles.size {
     identical(@tiles[other], (old @tiles)[other]) == (other != id)
   }
+
+  claim @tiles[id].is_inside((old @tiles)[id]) and not (old @tiles)[id].is_inside(@tiles[id])
 
   thirds = @tiles[id].sides[axis].thirds() else panic("only a side with room is split")
   cut = Cut { axis, low: thirds.middle.low, high: thirds.middle.high, lower_id: @tiles.size }
