@@ -76,6 +76,7 @@ pub type TooSteep = steepness.TooSteep
 pub type Search { ledger: Ledger, followers: Descents = Descents() }
   claim @ledger.has_every_center()
   claim descents.fit(@followers.all, @ledger) and descents.are_up_to_date(@followers.all, @ledger)
+  claim every pub method { @followers.continues(old @followers) }
 
 pub fn Search.new(bounds: [Bounds]) -> Search fails InvalidBounds {
   claim succeeds == every range in bounds {
@@ -218,13 +219,25 @@ pub fn Search.follow(
   tolerance: Tolerance = 1e-8,
   allowance: Size? = none,
 ) -> Size {
+  claim identical(@ledger, old @ledger) and @continues(old self)
+  claim result <= count and @followers.all.size == old @followers.all.size + result
+  claim every follower in @followers.all[old @followers.all.size..] {
+    follower.tolerance == tolerance and (allowance is none or allowance == follower.allowance)
+  }
+
   free_count = @ledger.division.tiling.range.free_axes().size
   most_requests = allowance else (default_allowance_per_axis * free_count)
   followed = @followers.followed(tolerance)
   starts = dips.find(@ledger, @followers.all, separation)
     .first_items(count)
     .filter(id => not followed.has(id))
-  for start in starts {
+  for at, start in starts {
+    invariant @followers.continues(old @followers)
+      and @followers.all.size == old @followers.all.size + at
+    invariant every follower in @followers.all[old @followers.all.size..] {
+      follower.tolerance == tolerance and follower.allowance == most_requests
+    }
+
     @followers.add(descent.Descent(@ledger, start, tolerance, most_requests))
   }
 
@@ -233,6 +246,19 @@ pub fn Search.follow(
 
 // Returns the descents, in the order that they were started.
 pub fn Search.descents(self) -> List<Descent> {
+  claim result.size == @followers.all.size
+  claim every listed in result { listed.lowest.value <= listed.start.value }
+  claim every at, follower in @followers.all {
+    identical(result[at].lowest.point, @point_of(follower.lowest))
+      and result[at].request_count <= follower.allowance
+      and if result[at].status is :settled { follower.is_at_bottom(@ledger) }
+  }
+
+  // A descent is never stuck: there's a point to ask for, or a request to answer.
+  claim if any listed in result { listed.status is :going } {
+    @has_a_step_to_take() or not @has_requested_all() or any id: Size { @is_waiting_for(id) }
+  }
+
   @followers.all.map(follower => Descent {
     start: @sample(follower.start),
     lowest: @sample(follower.lowest),

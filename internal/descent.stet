@@ -88,6 +88,7 @@ pub fn Descent.resume(edit self, ledger: Ledger) {
 // Goes as far as the answers in the ledger allow.
 fn Descent.advance(edit self, ledger: Ledger) {
   proved require @is_from(ledger), every id in @steps { @has_beaten(ledger, id) }
+  claim terminates
   claim @fits(ledger) and @is_up_to_date(ledger) and every id in @steps { @has_beaten(ledger, id) }
   claim if @state is :needs(point) {
     ledger.division.tiling.range.has(point) and ledger.lacks(point)
@@ -95,6 +96,9 @@ fn Descent.advance(edit self, ledger: Ledger) {
 
   while @next_point(ledger) is some(point) {
     invariant @is_from(ledger) and every id in @steps { @has_beaten(ledger, id) }
+
+    // Reused answers use no allowance, but they can't keep a descent going forever.
+    decreases (better_count(ledger, @lowest), @walk.patience)
 
     id = ledger.find(point) else {
       @state = if @steps.size < @allowance { :needs(point) } else { :run_out }
@@ -121,6 +125,10 @@ fn Descent.next_point(self, ledger: Ledger) -> List<F64>? {
     @is_at_bottom(ledger)
   }
 
+  claim if @walk.patience == 0 and result is some(point) {
+    is_better_if_answered(ledger, point, @lowest)
+  }
+
   if @walk.patience > 0 { return @walk.frame.point_at(@walk.simplex.trial) }
 
   for axis in 0..ledger.division.tiling.range.sides.size {
@@ -145,6 +153,8 @@ fn unchecked(ledger: Ledger, lowest: Size, axis: Size, fraction: F64) -> List<F6
     is_no_lower(ledger, lowest, axis, fraction)
   }
 
+  claim if result is some(point) { is_better_if_answered(ledger, point, lowest) }
+
   var point = ledger.point(lowest)
   point[axis] = ledger.division.tiling.range.sides[axis].nudged(point[axis], fraction)
   id = ledger.find(point) else return point
@@ -162,8 +172,17 @@ fn Descent.learn(edit self, ledger: Ledger, id: Size) {
     if (old self).has_beaten(ledger, other) { @has_beaten(ledger, other) }
   }
 
+  claim if ledger.outcomes.is_better(id, old @lowest) {
+    better_count(ledger, @lowest) < better_count(ledger, old @lowest)
+  } else {
+    @lowest == old @lowest and (old @walk.patience == 0 or @walk.patience < old @walk.patience)
+  }
+
   is_better = ledger.outcomes.is_better(id, @lowest)
-  if is_better { @lowest = id }
+  if is_better {
+    proof fewer_are_better(ledger.outcomes.all.size, ledger, id, @lowest)
+    @lowest = id
+  }
 
   if @walk.patience > 0 {
     @walk.tell(ledger.outcomes.value(id) else F64.infinity(), is_better, @tolerance)
@@ -214,6 +233,12 @@ spec fn Descent.is_from(self, ledger: Ledger) -> Bool {
     and (least < first or (least == first and @lowest <= @start))
 }
 
+pub spec fn Descent.continues(self, earlier: Descent) -> Bool {
+  @start == earlier.start
+    and identical(@tolerance, earlier.tolerance)
+    and @allowance == earlier.allowance
+}
+
 pub spec fn Descent.has_left(self, id: Size) -> Bool { @start == id and @lowest != id }
 
 spec fn Descent.has_beaten(self, ledger: Ledger, id: Size) -> Bool {
@@ -237,6 +262,25 @@ spec fn is_no_lower(ledger: Ledger, lowest: Size, axis: Int, fraction: F64) -> B
       and not (ledger.outcomes.value(id) is some(value)
         and ledger.outcomes.value(lowest) is some(least)
         and value < least)
+  }
+}
+
+spec fn better_count(ledger: Ledger, id: Size) -> Int {
+  better_among(ledger.outcomes.all.size, ledger, id)
+}
+
+spec fn better_among(count: Size, ledger: Ledger, id: Size) -> Int {
+  claim result >= 0
+
+  if count == 0 { return 0 }
+  better_among(count - 1, ledger, id) + if ledger.outcomes.is_better(count - 1, id) { 1 } else { 0 }
+}
+
+spec fn is_better_if_answered(ledger: Ledger, point: [F64], lowest: Size) -> Bool {
+  every id in 0..ledger.outcomes.all.size {
+    if ledger.point_of(id) == point and ledger.outcomes.is_answered(id) {
+      ledger.outcomes.is_better(id, lowest)
+    }
   }
 }
 
@@ -274,4 +318,12 @@ proof fn stays_no_lower(earlier: Ledger, ledger: Ledger, lowest: Size, axis: Int
         and identical(ledger.point_of(id), earlier.point_of(id))
     }
   }
+}
+
+proof fn fewer_are_better(count: Size, ledger: Ledger, id: Size, worse: Size) {
+  require ledger.outcomes.is_better(id, worse)
+  claim better_among(count, ledger, id) + (if id < count { 1 } else { 0 })
+    <= better_among(count, ledger, worse)
+
+  if count > 0 { fewer_are_better(count - 1, ledger, id, worse) }
 }

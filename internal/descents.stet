@@ -33,12 +33,13 @@ pub fn Descents.add(edit self, take descent: Descent) {
 pub fn Descents.enter_steps(edit self, edit ledger: Ledger) {
   proved require fit(@all, ledger), are_up_to_date(@all, ledger)
   claim fit(@all, ledger) and are_up_to_date(@all, ledger) and ledger.adds_steps_to(old ledger)
-  claim not @need_points()
+  claim @continues(old self) and not @need_points()
   claim (old self).need_points() or identical(ledger, old ledger)
 
   for at in 0..@all.size {
-    invariant @all.size == old @all.size
+    invariant @all.size == old @all.size and @continues(old self)
     invariant fit(@all, ledger)
+      and @continues(old self)
       and are_up_to_date(@all, ledger)
       and ledger.adds_steps_to(old ledger)
     invariant every done in 0..at { @all[done].state is not :needs(_) }
@@ -53,7 +54,7 @@ fn Descents.enter_step(edit self, at: Size, edit ledger: Ledger) {
   require at < @all.size, @all[at].state is :needs(_)
   proved require fit(@all, ledger), are_up_to_date(@all, ledger)
   claim fit(@all, ledger) and are_up_to_date(@all, ledger) and ledger.adds_steps_to(old ledger)
-  claim @all.size == old @all.size and @all[at].state is not :needs(_)
+  claim @continues(old self) and @all.size == old @all.size and @all[at].state is not :needs(_)
   claim every other, descent in @all { other == at or identical(descent, (old @all)[other]) }
 
   @all[at].enter_step(edit ledger)
@@ -69,7 +70,7 @@ pub fn Descents.resume(edit self, ledger: Ledger, id: Size) {
   }
 
   proved require ledger.outcomes.is_answered(id)
-  claim fit(@all, ledger) and are_up_to_date(@all, ledger)
+  claim fit(@all, ledger) and are_up_to_date(@all, ledger) and @continues(old self)
 
   waiters = @waiting.get(id) else return
   for place, at in waiters {
@@ -107,6 +108,11 @@ pub spec fn fit(descents: [Descent], ledger: Ledger) -> Bool {
 
 pub spec fn are_up_to_date(descents: [Descent], ledger: Ledger) -> Bool {
   every descent in descents { descent.is_up_to_date(ledger) }
+}
+
+// Whether each descent that there was earlier has kept its start and its settings.
+pub spec fn Descents.continues(self, earlier: Descents) -> Bool {
+  earlier.all.size <= @all.size and every at, descent in earlier.all { @all[at].continues(descent) }
 }
 
 pub spec fn Descents.need_points(self) -> Bool {

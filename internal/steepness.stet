@@ -66,8 +66,8 @@ fn noise_in(a: F64, b: F64) -> F64 { noise * max(max(a.abs(), b.abs()), F64.smal
 // Returns the least that the function could be in the range, or none if no value is known.
 pub fn lower_bound(ledger: Ledger, limit: Steepness) -> F64? {
   claim (result is none) == (ledger.outcomes.best_id is none)
-  claim if result is some(bound) and ledger.outcomes.best_id is some(best) {
-    not (bound > ledger.value(best))
+  claim if result is some(bound) and ledger.outcomes.best_id is some(id) {
+    ledger.outcomes.value(id) is some(best) and not (bound > best)
   }
 
   claim if result is some(bound) and hypot_keeps_order() {

@@ -119,6 +119,11 @@ spec fn History.leads_to(self, child: Int, tile: Tile) -> Bool {
   }
 }
 
+// The id that follows a tile's own, and those of the children from its first few cuts.
+spec fn History.first_id_after(self, id: Int, cut_count: Int) -> Int {
+  if @cuts.get(cut_count - 1) is some(cut) { cut.lower_id + 2 } else { id + 1 }
+}
+
 // A tile's id is its position in `tiles`. It keeps its id and its center when it's split.
 pub type Tiling {
   pub readonly range: Tile,
@@ -138,6 +143,12 @@ pub type Tiling {
       parent < id and @histories[parent].leads_to(id, history.uncut)
     } else {
       id == 0
+    }
+  }
+  // A tile's children come after it, in the order of its cuts.
+  claim every id, history in @histories {
+    every at, cut in history.cuts {
+      history.first_id_after(id, at) <= cut.lower_id and cut.lower_id + 2 <= @tiles.size
     }
   }
 
@@ -241,6 +252,8 @@ fn Tiling.all_touching(self, region: [(F64, F64)], skipped: Size?) -> List<Size>
       done < @tiles.size and if skipped != done and @tiles[done].meets(region) { found.has(done) }
     }
 
+    decreases @weight_of(waiting)
+
     if @visit(other, region, edit waiting) and skipped != other { found.push(other) }
     spec visited = visited + [other]
   }
@@ -274,6 +287,7 @@ pub fn Tiling.any_touching(self, region: [(F64, F64)], matches: fn(Size) -> Bool
 fn Tiling.visit(self, id: Size, region: [(F64, F64)], edit waiting: List<Size>) -> Bool {
   require id < @tiles.size
   claim if @tiles[id].meets(region) { result }
+  claim @weight_of(waiting) < @weight_of(old waiting) + weight(@tiles.size - id)
   claim every other in old waiting { waiting.has(other) }
   claim every child, history in @histories {
     if history.parent == id and history.uncut.meets(region) { waiting.has(child) }
@@ -289,6 +303,13 @@ fn Tiling.visit(self, id: Size, region: [(F64, F64)], edit waiting: List<Size>) 
       }
     }
 
+    invariant @weight_of(waiting) + 2 * weight(@tiles.size - @histories[id].first_id_after(id, at))
+      <= @weight_of(old waiting) + weight(@tiles.size - id)
+
+    proof weight_grows(
+      @tiles.size - cut.lower_id,
+      @tiles.size - @histories[id].first_id_after(id, at),
+    )
     (low, high) = region[cut.axis]
     if low <= cut.low { waiting.push(cut.lower_id) }
     if high >= cut.high { waiting.push(cut.lower_id + 1) }
@@ -296,6 +317,23 @@ fn Tiling.visit(self, id: Size, region: [(F64, F64)], edit waiting: List<Size>) 
   }
 
   true
+}
+
+// A search ends, since a tile outweighs all the later ones together.
+spec fn Tiling.weight_of(self, ids: [Size]) -> Int { ids.sum(id => weight(@tiles.size - id)) }
+
+spec fn weight(from_end: Int) -> Int {
+  claim result >= 1
+
+  if from_end <= 0 { 1 } else { 2 * weight(from_end - 1) }
+}
+
+proof fn weight_grows(less: Int, more: Int) {
+  require less <= more
+  claim weight(less) <= weight(more)
+  decreases more - less
+
+  if less < more { weight_grows(less, more - 1) }
 }
 
 // Whether a search has kept track of the root, and of each child that it should follow.
