@@ -1,9 +1,11 @@
 # Notes
 
 ## Open questions about the spec
-- A descent can start from an earlier one's lowest point, and leave it. Is that point still a dip, as
-  a lowest point, or replaced, as a start? For now a point that any descent has left is no dip.
+- A descent can start from an earlier one's lowest point, and leave it. Is that point still a dip,
+  as a lowest point, or replaced, as a start? For now a point that any descent has left is no dip.
   Otherwise every `follow` at a small separation would start from it again.
+- `ask` with a limit of 0 plans a batch and holds all of it back. If `follow` comes next, should
+  that batch still come first? For now it does, so that call puts the descents a batch later.
 
 ## Rules that must always hold
 1. The boxes cover my whole range and nothing else, and no two of them overlap.
@@ -49,7 +51,7 @@
   rounding. So a function that loses digits by adding a large parameter to a small one can get a
   fair limit refused. Two points aren't compared if the distance between them overflows a float.
 - The search never stops by itself while a box can be split. The caller sets the budget.
-- Points that a limit held back make a batch of their own. A limit of 0 holds back a whole batch.
+- Points that a limit held back make a batch of their own.
 - A descent has one request out at a time. If several need the same new point, it counts against the
   one that was started first. A descent that has run out stays so, whatever is answered later.
 - A descent's first steps are about a quarter of the box that its start is in, so on coarse boxes it

@@ -2,7 +2,8 @@
 Looks for the lowest value of a bumpy black-box function, such as a calibration's error, with no
 randomness or derivatives. It divides the range into ever smaller boxes, and splits those that look
 best for their size, so large unexplored regions keep getting attention. This is the dividing
-rectangles method (DIRECT), which suits a few parameters: up to six or so.
+rectangles method (DIRECT), which suits a few parameters: up to six or so. Once the boxes have found
+the dips, it can follow them downhill.
 
 Add it to your project with `stet add DIR local/boxsearch`, where DIR is this folder.
 
@@ -23,6 +24,14 @@ fn main() {
     for request in batch { search.tell(request.id, error(request.point[0], request.point[1])) }
   }
 
+  // Finish the calibration by following the three best dips to the bottom.
+  _ = search.follow(3)
+  while search.descents().any(descent => descent.status is :going) {
+    for request in search.ask() {
+      search.tell(request.id, error(request.point[0], request.point[1]))
+    }
+  }
+
   for dip in search.dips() {
     Console.print("{dip.value.to_fixed(3)} at {dip.point.map(x => x.round_to(2))}")
   }
@@ -32,7 +41,7 @@ fn main() {
 ```
 ```text
 -1.866 at [-0.51, 1.02]
--1.635 at [1.48, 1]
+-1.651 at [1.54, 1.02]
 never below -3.744
 ```
 demo/main.stet fits a model to measurements in the same way.
@@ -40,22 +49,42 @@ demo/main.stet fits a model to measurements in the same way.
 | Call | What it does |
 |-|-|
 | `Search(bounds)` | Starts a search. It fails if a parameter's bounds are reversed or aren't finite. Equal bounds hold a parameter fixed. |
-| `ask(limit)` | Returns the next batch of requests. The limit is optional. The batch is empty if every box is waiting for its answer or too small to split. |
-| `tell(id, value)` | Answers a request, once and in any order. None, a NaN or an infinity of either sign means that the evaluation failed. Answer every request, since its box isn't split until you do. |
+| `ask(limit)` | Returns the next batch of requests. The limit is optional. The batch is empty if no descent needs a point, and every box is waiting for its answer or too small to split. |
+| `tell(id, value)` | Answers a request, once and in any order. None, a NaN or an infinity of either sign means that the evaluation failed. Answer every request, since its box or descent waits until you do. |
 | `run(budget, point => …)` | Asks and tells for you, one point at a time. Call it again to go on. |
-| `request_count()` | Says how many points have been requested. |
+| `follow(count, separation, tolerance, allowance)` | Starts a descent from each of the first `count` dips, and returns how many it started. Only the count is required. |
+| `descents()` | Lists the descents in the order started, each with its `start`, `lowest`, `request_count` and `status`, which is `:going`, `:settled` or `:run_out`. |
+| `request_count()` | Says how many points have been requested, for boxes and descents together. |
 | `best()` | Returns the lowest point and its value, or none if nothing has succeeded. |
 | `dips(separation)` | Returns the lowest point of each dip, starting with the best. |
 | `lower_bound(limit)` | Returns a value that the function can't go below, if it's never steeper than the limit. |
-| `boxes()` | Returns the boxes, to plot or inspect. |
+| `boxes()` | Returns the boxes, to plot or inspect. With descents, a box's position isn't its request's id. |
 
 **Dips** are judged from the points so far. A point counts if no box that touches its own is lower,
 and no better point is within `separation` of it in every parameter. That's a fraction of each
 range, 0.05 by default. Level ground is one dip at most, and none if it leads down anywhere. A box
 with no answer yet counts as level with the one that it was cut from, so `ask` doesn't change the
-dips. A failed box is a wall, so a point beside one can be a dip, and so can one beside a request
-that's overdue. Poor dips are only roughly located, and a long narrow valley can show as several
-until it's well sampled, so treat them as starting points for a downhill search.
+dips, unless a new box reuses a descent's answer. A failed box is a wall, so a point beside one can
+be a dip, and so can one beside a request that's overdue. Poor dips are only roughly located, and a
+long narrow valley can show as several until it's well sampled, so follow them. A descent's lowest
+point then counts in place of its start, whatever the boxes around it show, unless a better point of
+either kind is within `separation`.
+
+**A descent** is a downhill search by the Nelder-Mead method. Its points come through `ask` and
+`run`. After any that a limit held back, a batch has one point from each descent that needs one, and
+the boxes go on when none does. Descents and boxes reuse each other's answers for free, but descents
+never change which boxes are cut. A descent can land exactly on a bound. It ends in one of two ways:
+- It has **settled** when the points one `tolerance` up and down from its lowest, in each free
+  parameter and stopping at the bounds, have been answered and none is lower. The tolerance is a
+  fraction of each range, above 0 and at most 1, and 1e-8 by default. That isn't a promise of a
+  minimum: a descent can settle early on level ground, in noise, or against a crease or an edge of
+  failures that runs across the parameters.
+- It has **run out** when it needs a request beyond its `allowance`, which is 1,000 for each free
+  parameter by default. Follow again to go on from there.
+
+A dip counts toward `count` but gets no new descent if it's the lowest point of one that's still
+going, or that settled at this tolerance or a finer one. A smooth dip in two parameters takes about
+70 to 450 requests, and a fit of two decays, in four, about 1,500.
 
 **The limit on steepness** is one number: the most that the value changes per unit of straight-line
 distance, in your parameters' own units. It has to hold across places where evaluations fail, too.
@@ -84,22 +113,31 @@ away from a minimum at the edge. Even so, such a minimum can take tens of thousa
 or more, in four or more parameters.
 
 ## What's proved
-These hold for any bounds and any sequence of `ask`, `tell` and `run`, in the very floats that you
-see. They cover the calls that return. The claims are in boxsearch.stet and proved.stet.
+These hold for any bounds and any sequence of `ask`, `tell`, `run` and `follow`, in the very floats
+that you see. They cover the calls that return. The claims are in boxsearch.stet and proved.stet.
 - Every point within the bounds is in exactly one box, and no box reaches outside them.
 - No point is requested twice, or outside the bounds.
 - The best point is one that you gave a finite value for, and you gave none lower. There is one as
   soon as any evaluation succeeds.
 - Each request accepts exactly one answer, and a refused answer changes nothing.
 - A box that you've answered for stays in line to be split until it's too small, even if the answer
-  was a failure or came late. Each round splits one of the largest such boxes.
-- `ask` only holds back a box's center if the batch has reached its limit. Unless that limit is 0,
-  the batch is only empty when every box is waiting for its answer or is too small to split.
+  was a failure or came late. Each `ask` splits one of the largest such boxes, unless a point was
+  held back or a descent needs one.
+- `ask` only holds back a point if the batch has reached its limit. Unless that limit is 0, the
+  batch is only empty when no descent needs a new point, and every box is waiting for its answer or
+  is too small to split.
 - `run` makes as many requests as its budget, unless no point is left, and answers each one. That's
   proved for a function that can give any series of answers.
-- Each dip is a point that you gave that value for. No path through touching boxes with values leads
-  lower without first going up, and no better point is within `separation`. The first dip is the
-  best point. The value that stands in for a box with no answer yet is only tested.
+- Each dip is a point that you gave that value for, and no better point of either kind is within
+  `separation`. It's a descent's lowest point, or else no path through touching boxes with values
+  leads lower without first going up. It's not a start that its descent has left. The first dip is
+  the best point. The value that stands in for a box with no answer yet is only tested.
+- A descent makes no more requests than its allowance, and its lowest value is never above its
+  start's. While one is going, there's a point to ask for or a request to answer, and it can't go on
+  reusing answers forever. That last claim is in internal/descent.stet.
+- A descent is only called settled if the points one tolerance up and down from its lowest have been
+  answered, and none is lower. The arithmetic that places those points is only tested.
+- The lower bound is never above the best value.
 - To go below the lower bound at any point within the bounds, the function would have to fall from a
   value that you gave more steeply than your limit allows. That's with the distance and the fall
   worked out in floats, and it supposes that std's `hypot` keeps the order of lengths to within one
@@ -107,16 +145,21 @@ see. They cover the calls that return. The claims are in boxsearch.stet and prov
 
 ## What's only tested
 - That calls return without a panic, even for extreme ranges and values. That a box's center is
-  inside it, and that its size isn't negative or a NaN, are checked at run time.
+  inside it, that its size isn't negative or a NaN, and that a descent's step isn't a NaN, are
+  checked at run time.
 - How a box's size is measured, and that it's only too small to split when a few floats are left in
   it. The proofs take both from the code. So how soon a failed box is split is only tested too.
 - That the other boxes chosen in a round are those that the method defines, and that the rule for
   ties changes no point of a search that has no ties or failures.
 - What ignored parameters cost, and that boxes are split along every free parameter when values tie.
-- That the points don't depend on the batches' limits or the order of the answers within a batch.
+- That the points don't depend on the batches' limits or the order of the answers within a batch,
+  with descents or without, and that descents don't change which boxes are cut.
+- Which dips get a descent, the default allowance, that a batch has a point from each descent that
+  needs one and no box's center, and that descents reach the bottom of valleys, bounds and edges.
 - That no dip after the first is left out or repeated, and that they're in order, against a plain
   version in up to five parameters. So is a separation that's wider than the largest float.
-- That `ask` doesn't change the dips, and that a cone has one dip wherever the budget ends.
+- That `ask` doesn't change the dips of a search with no descents, and that a cone has one dip
+  wherever the budget ends.
 - That `hypot` keeps that order, that the bound also holds in exact arithmetic, and that it closes
   in on the minimum.
 - That `lower_bound` accepts a limit that's right, and which wrong ones it refuses, however large
@@ -129,3 +172,4 @@ see. They cover the calls that return. The claims are in boxsearch.stet and prov
   whose minimum is known.
 
 The package's own work on a million points in two parameters takes a few seconds and under 300 MB.
+So does following 14,000 dips at once.

@@ -1,9 +1,11 @@
 // Calibrates a model of a ringing spring. Nearly every wrong frequency matches a few of the swings,
-// so the error has many dips, and a downhill search would settle in the nearest.
+// so the error has many dips, and a downhill search would settle in the nearest. The boxes find the
+// dips, and then descents finish the fit.
 
-import boxsearch { Bounds, Sample, Search }
+import boxsearch { Bounds, Request, Sample, Search }
 
 const budget = 2000
+const dip_count = 4
 
 // The spring's position every quarter of a second, from when it was let go.
 const measured: List<F64> = [
@@ -29,19 +31,34 @@ fn describe(sample: Sample) -> Text {
   "frequency {frequency}, damping {damping}, error {sample.value.to_fixed(3)}"
 }
 
+// A batch's points could be evaluated side by side, and answered in any order.
+fn answer(edit search: Search, batch: [Request]) {
+  for request in batch {
+    search.tell(request.id, error(request.point[0], request.point[1]))
+  }
+}
+
 fn main() {
   var search = Search([Bounds { low: 0.0, high: 12.0 }, Bounds { low: 0.0, high: 0.3 }])
   while search.request_count() < budget {
     batch = search.ask(limit: budget - search.request_count())
     if batch.is_empty() { break }
-
-    // A batch's points could be evaluated side by side, and answered in any order.
-    for request in batch {
-      search.tell(request.id, error(request.point[0], request.point[1]))
-    }
+    answer(edit search, batch)
   }
 
-  for rank, dip in search.dips().first_items(4) {
+  Console.print("following {search.follow(dip_count)} dips")
+  while search.descents().any(descent => descent.status is :going) {
+    batch = search.ask()
+    answer(edit search, batch)
+  }
+
+  for descent in search.descents() {
+    Console.print(
+      "from {describe(descent.start)}: {descent.status.name} after {descent.request_count} requests"
+    )
+  }
+
+  for rank, dip in search.dips().first_items(dip_count) {
     Console.print("{if rank == 0 { "best" } else { "also" }}: {describe(dip)}")
   }
 
