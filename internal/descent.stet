@@ -95,8 +95,6 @@ fn Descent.advance(edit self, ledger: Ledger) {
   }
 
   while @next_point(ledger) is some(point) {
-    invariant @is_from(ledger) and every id in @steps { @has_beaten(ledger, id) }
-
     // Reused answers use no allowance, but they can't keep a descent going forever.
     decreases (better_count(ledger, @lowest), @walk.patience)
 
@@ -309,15 +307,6 @@ proof fn stays_no_lower(earlier: Ledger, ledger: Ledger, lowest: Size, axis: Int
   require ledger.continues(earlier), earlier.outcomes.is_answered(lowest)
   require is_no_lower(earlier, lowest, axis, fraction)
   claim is_no_lower(ledger, lowest, axis, fraction)
-
-  prove identical(ledger.point_of(lowest), earlier.point_of(lowest))
-  prove every id in 0..earlier.outcomes.all.size {
-    if earlier.outcomes.is_answered(id) {
-      ledger.outcomes.is_answered(id)
-        and identical(ledger.outcomes.value(id), earlier.outcomes.value(id))
-        and identical(ledger.point_of(id), earlier.point_of(id))
-    }
-  }
 }
 
 proof fn fewer_are_better(count: Size, ledger: Ledger, id: Size, worse: Size) {

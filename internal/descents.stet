@@ -37,7 +37,6 @@ pub fn Descents.enter_steps(edit self, edit ledger: Ledger) {
   claim (old self).need_points() or identical(ledger, old ledger)
 
   for at in 0..@all.size {
-    invariant @all.size == old @all.size and @continues(old self)
     invariant fit(@all, ledger)
       and @continues(old self)
       and are_up_to_date(@all, ledger)

@@ -63,8 +63,6 @@ fn low_points(ledger: Ledger, descents: [Descent]) -> Set<Size> {
       is_candidate(ledger, descents, id) and every done in 0..at { not descents[done].has_left(id) }
     }
 
-    invariant if ledger.outcomes.best_id is some(best) { ids.has(best) }
-
     if descent.lowest != descent.start { _ = ids.swap_remove(descent.start) }
   }
 

@@ -120,6 +120,4 @@ proof fn are_as_far_in(count: Int, a: [F64], twin: [F64], b: [F64]) {
 proof fn legs_are_equal(distance: F64, from: F64, twin: F64, to: F64) {
   require from == twin
   claim identical(with_leg(distance, from, to), with_leg(distance, twin, to))
-
-  prove identical(max(from - to, to - from), max(twin - to, to - twin))
 }

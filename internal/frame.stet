@@ -37,8 +37,6 @@ pub fn Frame.point_at(self, position: [F64]) -> List<F64> {
 
   var point = @origin
   for at, axis in @range.free_axes() {
-    invariant @range.has(point)
-
     side = @range.sides[axis]
     point[axis] = snapped(side, turned(side, point[axis], position[at]), @tolerance)
   }

@@ -56,7 +56,6 @@ pub fn Ledger.new(whole: Tile) -> Ledger {
 pub fn Ledger.point(self, id: Size) -> List<F64> {
   claim identical(result, @point_of(id)) and @division.tiling.range.has(result)
 
-  proof tiling.centers_are_distinct(@division.tiling)
   match @entries[id] {
     :center(tile) => @division.tiling.tiles[tile].center()
     :step(point) => point
@@ -132,10 +131,6 @@ pub fn Ledger.enter_step(edit self, take point: List<F64>) -> Size {
   proved require @division.tiling.range.has(point), @lacks(point)
   claim @adds_steps_to(old self)
 
-  prove every entry in @entries {
-    if entry is :step(step) { key(step) != key(point) }
-  }
-
   id = @entries.size
   @step_ids[key_of(point)] = id
   @entries.push(:step(point))
@@ -170,11 +165,7 @@ fn Ledger.enter_centers(edit self) {
   claim @adds_centers_to(old self) and identical(@division.tiling, old @division.tiling)
   claim @has_every_center()
 
-  while @center_ids.size < @division.tiling.tiles.size {
-    invariant @adds_centers_to(old self) and identical(@division.tiling, old @division.tiling)
-
-    @enter_center()
-  }
+  while @center_ids.size < @division.tiling.tiles.size { @enter_center() }
 }
 
 // Enters the next tile's center. If a descent has been there, the tile shares its answer.

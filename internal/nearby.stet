@@ -190,7 +190,6 @@ proof fn is_in_a_tile(ledger: Ledger, steps: StepsByTile, id: Size, region: [(F6
     lies_in(ledger.point_of(id), region)
   claim can_be_found(ledger, steps, id, region)
 
-  has_no_gap(ledger.division.tiling)
   prove every tile in ledger.division.tiling.tiles {
     if tile.has(ledger.point_of(id)) { tile.meets(region) }
   }
