@@ -249,9 +249,14 @@ pub fn Search.descents(self) -> List<Descent> {
   claim result.size == @followers.all.size
   claim every listed in result { listed.lowest.value <= listed.start.value }
   claim every at, follower in @followers.all {
-    identical(result[at].lowest.point, @point_of(follower.lowest))
-      and result[at].request_count <= follower.allowance
-      and if result[at].status is :settled { follower.is_at_bottom(@ledger) }
+    identical(some(result[at].start.value), @value_of(follower.start))
+      and identical(some(result[at].lowest.value), @value_of(follower.lowest))
+      and identical(result[at].lowest.point, @point_of(follower.lowest))
+  }
+
+  claim every at, follower in @followers.all { result[at].request_count <= follower.allowance }
+  claim every at, follower in @followers.all {
+    if result[at].status is :settled { follower.is_at_bottom(@ledger) }
   }
 
   // A descent is never stuck: there's a point to ask for, or a request to answer.
