@@ -158,8 +158,8 @@ that you see. They cover the calls that return. The claims are in boxsearch.stet
   needs one and no box's center, and that descents reach the bottom of valleys, bounds and edges.
 - That no dip after the first is left out or repeated, and that they're in order, against a plain
   version in up to five parameters. So is a separation that's wider than the largest float.
-- That `ask` doesn't change the dips of a search with no descents, and that a cone has one dip
-  wherever the budget ends.
+- That `ask` only changes the dips by reusing an answer, and that a cone has one dip wherever the
+  budget ends.
 - That `hypot` keeps that order, that the bound also holds in exact arithmetic, and that it closes
   in on the minimum.
 - That `lower_bound` accepts a limit that's right, and which wrong ones it refuses, however large

@@ -1,9 +1,9 @@
 // The rules that must hold with descents, on awkward ranges and values, and with late answers.
 
-import boxsearch { Bounds, Descent, Region }
+import boxsearch { Bounds, Descent, Region, Tolerance }
 import random
 import ./caller { Caller, Precision, Range, Terrain }
-import ./functions { is_descending }
+import ./functions { finish, is_descending, searched }
 
 type Step = ask(u8) | answer(u8) | rounds(u8) | follow(u8, Precision, u8)
 type Steps = List<Step> where it.size <= 20
@@ -13,7 +13,7 @@ test "descents end, and keep their rules, for any calls" (terrain: Terrain, step
     var caller = Caller(range.bounds()), settings = List<(F64, Size)>()
     for step in [Step.rounds(3)] + steps {
       match step {
-        :ask(limit) => caller.ask(Size(limit))
+        :ask(limit) => ask_and_compare_dips(edit caller, limit)
         :answer(pick) => if not caller.waiting.is_empty() {
           caller.answer(Int(pick) % caller.waiting.size, terrain)
         }
@@ -41,6 +41,17 @@ test "descents end, and keep their rules, for any calls" (terrain: Terrain, step
     expect not is_descending(caller.search)
     expect_rules(caller, settings)
   }
+}
+
+// Only an answer changes the dips, but a new box may reuse one.
+fn ask_and_compare_dips(edit caller: Caller, limit: Size) {
+  (dips, box_count) = (caller.search.dips(0.0), caller.search.boxes().size)
+  caller.ask(limit)
+  has_reused = caller.search.boxes()[box_count..].any(box => {
+    caller.points.find(box.center) is some(id) and caller.answers.has(id)
+  })
+
+  if not has_reused { expect caller.search.dips(0.0) == dips }
 }
 
 fn expect_rules(caller: Caller, settings: [(F64, Size)]) {
@@ -134,5 +145,27 @@ test "descents don't steer the boxes" (terrain: Terrain, precision: Precision) {
       expect boxes == grown_to(edit plain, boxes.size, terrain)
       _ = followed.search.follow(4, 0.0, precision.tolerance, 30)
     }
+  }
+}
+
+type Finite = F64 where it.is_finite()
+
+test "a descent ends for any bounds, tolerance and values" (
+  ends: [(Finite, Finite); 2],
+  tolerance: Tolerance,
+  values: [F64?; 7],
+) {
+  drawn = ends.map(((a, b)) => Bounds { low: min(a, b), high: max(a, b) })
+  for high in [0.0, 5e-324, 1e300] {
+    var search = searched(drawn + [Bounds { low: 0.0, high }], 1, _ => F64.max_value()), calls = 0
+    for finer in [tolerance, 5e-324] {
+      _ = search.follow(1, tolerance: finer, allowance: 400)
+      finish(edit search, _ => {
+        calls += 1
+        values[calls % 7].map(value => value - F64(calls / 50))
+      })
+    }
+
+    expect calls <= 800 and search.dips().first() == search.best()
   }
 }
