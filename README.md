@@ -172,4 +172,4 @@ that you see. They cover the calls that return. The claims are in boxsearch.stet
   whose minimum is known.
 
 The package's own work on a million points in two parameters takes a few seconds and under 300 MB.
-So does following 14,000 dips at once.
+Following 14,000 dips at once, with a million requests, takes about ten seconds.

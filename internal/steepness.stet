@@ -28,24 +28,33 @@ TooSteep is Shown {
 pub fn check(ledger: Ledger, limit: Steepness) fails TooSteep {
   proved require ledger.has_every_center()
 
-  best = ledger.outcomes.best_id else return
-  for id in 0..ledger.outcomes.all.size {
-    if ledger.tile_of(id) is some(tile) and ledger.division.tiling.parent(tile) is some(parent) {
-      compare(ledger, id, ledger.center_ids[parent], limit)
+  best = reading(ledger, ledger.outcomes.best_id else return)
+  tiling = ledger.division.tiling
+  for id, outcome in ledger.outcomes.all {
+    if outcome is not :value(_) { continue }
+
+    here = reading(ledger, id)
+    if ledger.tile_of(id) is some(tile)
+        and tiling.parent(tile) is some(parent)
+        and ledger.division.outcomes.value(parent) is some(value) {
+      compare(here, Reading { point: tiling.tiles[parent].center(), value }, tiling.range, limit)
     }
 
-    compare(ledger, id, best, limit)
+    compare(here, best, tiling.range, limit)
   }
 }
 
-fn compare(ledger: Ledger, id: Size, other: Size, limit: Steepness) fails TooSteep {
-  value = ledger.outcomes.value(id) else return
-  other_value = ledger.outcomes.value(other) else return
-  (from, to) = (ledger.point(id), ledger.point(other))
-  (rise, run) = ((value - other_value).abs(), between_points(from, to))
-  position_noise = noise_between(from, to, ledger.division.tiling.range)
-  if rise > limit * (run + position_noise) + noise_in(value, other_value) {
-    fail TooSteep { slope: rise / run, from, to }
+type Reading { point: List<F64>, value: F64 }
+
+fn reading(ledger: Ledger, id: Size) -> Reading {
+  Reading { point: ledger.point(id), value: ledger.value(id) }
+}
+
+fn compare(from: Reading, to: Reading, range: Tile, limit: Steepness) fails TooSteep {
+  (rise, run) = ((from.value - to.value).abs(), between_points(from.point, to.point))
+  position_noise = noise_between(from.point, to.point, range)
+  if rise > limit * (run + position_noise) + noise_in(from.value, to.value) {
+    fail TooSteep { slope: rise / run, from: from.point, to: to.point }
   }
 }
 
