@@ -233,7 +233,7 @@ pub fn Search.follow(
     .filter(id => not followed.has(id))
   for at, start in starts {
     invariant @followers.continues(old @followers)
-      and @followers.all.size == old @followers.all.size + at
+    invariant @followers.all.size == old @followers.all.size + at
     invariant every follower in @followers.all[old @followers.all.size..] {
       follower.tolerance == tolerance and follower.allowance == most_requests
     }

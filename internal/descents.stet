@@ -24,6 +24,8 @@ pub fn Descents.followed(self, tolerance: F64) -> Set<Size> {
 }
 
 pub fn Descents.add(edit self, take descent: Descent) {
+  claim @continues(old self) and identical(@all, old @all + [descent])
+
   note_wait(edit @waiting, @all.size, descent)
   @all.push(descent)
 }
