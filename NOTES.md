@@ -1,11 +1,9 @@
 # Notes
 
 ## Open questions about the spec
-- A descent can start from an earlier one's lowest point, and leave it. Is that point still a dip,
-  as a lowest point, or replaced, as a start? For now a point that any descent has left is no dip.
-  Otherwise every `follow` at a small separation would start from it again.
-- `ask` with a limit of 0 plans a batch and holds all of it back. If `follow` comes next, should
-  that batch still come first? For now it does, so that call puts the descents a batch later.
+- Should `Bounds` itself take the scale, and `InvalidBounds` say why? Either new field would stop a
+  program from compiling if it has a pattern such as `Bounds { low, high }`, and old programs must
+  run unchanged. So for now a log scale has its own constructor, and its own refusal.
 
 ## Rules that must always hold
 1. The boxes cover my whole range and nothing else, and no two of them overlap.
@@ -29,12 +27,16 @@
     down from its lowest, in each free parameter, have all been answered, and none is lower.
 11. Descents don't steer the boxes. If I answer each batch before asking again, the same boxes are
     cut in the same order as without them.
+12. Bounds, points, boxes, slopes and the limit on steepness are in my own units, never in logs.
+13. A program that marks no parameter as being on a log scale needs no change, and isn't affected.
+14. Asking with a limit of 0 returns nothing and changes nothing.
 
 ## Other rules
 - The method is Jones's revision of 2001, apart from ties, even where a narrow dip in an unlucky
   place makes it slow.
 - Of two points with the same value, the one that was requested first is the better.
-- A box's size is measured with each parameter's range scaled to 1.
+- A box's size is measured with each parameter's range scaled to 1. Along a log parameter, equal
+  ratios count as equal lengths, there and in every other fraction of a range.
 - `ask` doesn't wait for the last batch's answers. It goes on splitting the boxes that have theirs,
   so asking again and again without answering crowds the new points around the old.
 - A failed box competes with the lowest value among the boxes that touched it in the first round
@@ -50,8 +52,11 @@
   values, or of the bounds of the parameters in which the two points differ, is put down to
   rounding. So a function that loses digits by adding a large parameter to a small one can get a
   fair limit refused. Two points aren't compared if the distance between them overflows a float.
+- A log parameter's upper bound can dwarf the two points, so it excuses no more than 1e-12 of the
+  largest value so far, ignoring signs. An error of 1e-12 of the points themselves is still allowed.
 - The search never stops by itself while a box can be split. The caller sets the budget.
 - Points that a limit held back make a batch of their own.
+- A point that any descent has left is no dip, even if it's an earlier descent's lowest.
 - A descent has one request out at a time. If several need the same new point, it counts against the
   one that was started first. A descent that has run out stays so, whatever is answered later.
 - A descent's first steps are about a quarter of the box that its start is in, so on coarse boxes it
