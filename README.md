@@ -49,7 +49,7 @@ demo/main.stet fits a model to measurements in the same way.
 | Call | What it does |
 |-|-|
 | `Search(bounds)` | Starts a search. It fails if a parameter's bounds are reversed or aren't finite. Equal bounds hold a parameter fixed. |
-| `ask(limit)` | Returns the next batch of requests. The limit is optional. The batch is empty if no descent needs a point, and every box is waiting for its answer or too small to split. |
+| `ask(limit)` | Returns the next batch of requests. The limit is optional, and a limit of 0 returns nothing and changes nothing. Otherwise the batch is empty if no descent needs a point, and every box is waiting for its answer or too small to split. |
 | `tell(id, value)` | Answers a request, once and in any order. None, a NaN or an infinity of either sign means that the evaluation failed. Answer every request, since its box or descent waits until you do. |
 | `run(budget, point => …)` | Asks and tells for you, one point at a time. Call it again to go on. |
 | `follow(count, separation, tolerance, allowance)` | Starts a descent from each of the first `count` dips, and returns how many it started. Only the count is required. |
@@ -121,8 +121,9 @@ that you see. They cover the calls that return. The claims are in boxsearch.stet
   soon as any evaluation succeeds.
 - Each request accepts exactly one answer, and a refused answer changes nothing.
 - A box that you've answered for stays in line to be split until it's too small, even if the answer
-  was a failure or came late. Each `ask` splits one of the largest such boxes, unless a point was
-  held back or a descent needs one.
+  was a failure or came late. Each `ask` splits one of the largest such boxes, unless its limit is
+  0, a point was held back or a descent needs one.
+- `ask` with a limit of 0 returns nothing and changes nothing.
 - `ask` only holds back a point if the batch has reached its limit. Unless that limit is 0, the
   batch is only empty when no descent needs a new point, and every box is waiting for its answer or
   is too small to split.

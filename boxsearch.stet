@@ -102,7 +102,7 @@ fn Bounds.is_valid(self) -> Bool { @low.is_finite() and @high.is_finite() and @l
 // Returns the next batch of points to evaluate. Those that don't fit in `limit` come in the next
 // call. Otherwise a batch has a point from each descent that needs one, or if none does, the
 // centers of new boxes. There are none if every box is then waiting for its answer or too small to
-// split.
+// split. A limit of 0 changes nothing.
 pub fn Search.ask(edit self, limit: Size? = none) -> List<Request> {
   claim @continues(old self) and @request_count() == (old self).request_count() + result.size
   claim every id: Size { identical(@value_of(id), (old self).value_of(id)) }
@@ -112,11 +112,13 @@ pub fn Search.ask(edit self, limit: Size? = none) -> List<Request> {
   }
 
   claim if limit is some(most) { result.size <= most }
+  claim if limit == 0 { identical(self, old self) }
   claim @has_requested_all() or limit == result.size
   claim if result.is_empty() and limit != 0 { (old self).has_requested_all() and not @has_more() }
 
   // Each round splits one of the largest boxes, however bad it looks, so none waits forever.
-  claim if (old self).has_requested_all()
+  claim if limit != 0
+      and (old self).has_requested_all()
       and (old self).can_split_any()
       and not (old self).has_a_step_to_take() {
     @has_split_a_largest(old self)
@@ -128,6 +130,8 @@ pub fn Search.ask(edit self, limit: Size? = none) -> List<Request> {
       and @covers(request.point)
       and every earlier in 0..request.id { @point_of(earlier) != request.point }
   }
+
+  if limit == 0 { return [] }
 
   if @ledger.held_back() == 0 { @followers.enter_steps(edit @ledger) }
   spec stepped = @ledger

@@ -1,7 +1,9 @@
 // Which dips get a descent, and how descents and boxes take turns.
 
 import boxsearch { Search }
-import ./functions { cube, finish, himmelblau, is_descending, searched }
+import ./functions {
+  cube, finish, himmelblau, is_descending, rosenbrock, rosenbrock_bounds, run_for_points, searched,
+}
 
 fn four_dips() -> Search {
   var search = Search(cube(2, -5.0, 5.0))
@@ -97,4 +99,24 @@ test "points that were held back come first, whichever kind they are" {
   expect request_counts(search) == [1, 0, 0, 0]
   expect search.tell(search.request_count(), 0.0) fails :never_requested(_)
   expect search.ask().size == 3 and request_counts(search) == [1, 1, 1, 1]
+}
+
+test "asking with a limit of 0 cuts no box, so a descent still comes next" {
+  var search = searched(rosenbrock_bounds, 3, point => rosenbrock(point))
+  var unasked = copy search
+  expect search.ask(limit: 0) == [] and search.boxes().size == 3
+  expect search.follow(1) == 1 and unasked.follow(1) == 1
+
+  batch = search.ask()
+  expect batch.size == 1 and request_counts(search) == [1] and unasked.ask() == batch
+  search.tell(batch[0].id, rosenbrock(batch[0].point))
+  unasked.tell(batch[0].id, rosenbrock(batch[0].point))
+  expect run_for_points(edit search, 500, point => rosenbrock(point))
+    == run_for_points(edit unasked, 500, point => rosenbrock(point))
+}
+
+test "asking with a limit of 0 holds back no descent's point" {
+  var search = four_dips()
+  expect search.follow(1) == 1 and search.ask(limit: 0) == []
+  expect search.follow(4) == 3 and search.ask().size == 4
 }

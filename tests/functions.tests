@@ -13,6 +13,21 @@ pub fn searched(bounds: [Bounds], budget: Size, evaluate: fn([F64]) -> F64?) -> 
   search
 }
 
+// Runs a search, and returns the points that it evaluated.
+pub fn run_for_points(
+  edit search: Search,
+  budget: Size,
+  evaluate: fn([F64]) -> F64?,
+) -> List<List<F64>> {
+  var points = List<List<F64>>()
+  search.run(budget, point => {
+    points.push(point)
+    evaluate(point)
+  })
+
+  points
+}
+
 pub fn is_descending(search: Search) -> Bool {
   search.descents().any(descent => descent.status is :going)
 }
