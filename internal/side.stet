@@ -3,12 +3,15 @@
 // Edges and centers are kept as the very floats that the user sees. Scaling them from a unit cube
 // instead could round two points to the same one, or round a point past a bound.
 
+import ./scale { Scale }
+
 // A side includes its low edge. Its high edge belongs to the next side, unless there isn't one.
 pub type Side {
   pub readonly low: F64,
   pub readonly center: F64,
   pub readonly high: F64,
   pub readonly includes_high: Bool,
+  pub readonly scale: Scale,
   pub readonly depth: Size,  // How many times the range was cut in three to get this side.
 } where low <= center and (center < high or (includes_high and center <= high))
   claim @low.is_finite() and @high.is_finite()
@@ -19,18 +22,25 @@ pub spec fn Side.has(self, x: F64) -> Bool {
   @low <= x and (x < @high or (@includes_high and x <= @high))
 }
 
-pub fn Side.whole(low: F64, high: F64) -> Side {
-  require low.is_finite(), high.is_finite(), low <= high
+pub fn Side.whole(low: F64, high: F64, scale: Scale = :plain) -> Side {
+  require low.is_finite(), high.is_finite(), low <= high, scale is :plain or low > 0.0
   claim every x: F64 { result.has(x) == (low <= x <= high) }
 
-  // Halving first keeps the width of a huge range from overflowing.
-  Side { low, center: low + (high / 2.0 - low / 2.0), high, includes_high: true, depth: 0 }
+  half = match scale {
+    :plain => high / 2.0 - low / 2.0  // The whole width of a huge range would overflow.
+    :log => scale.length(low, high) / 2.0
+  }
+
+  Side { low, center: scale.moved(low, half), high, includes_high: true, scale, depth: 0 }
 }
+
+// Only a width on the plain scale can overflow.
+fn Side.width(self) -> F64 { @scale.length(@low, @high) }
 
 // Returns how far it is up from one number to another, as a fraction of a side that has some width.
 pub fn Side.fraction_between(self, from: F64, to: F64) -> F64 {
-  width = @high - @low
-  if width.is_finite() { return (to - from) / width }
+  width = @width()
+  if width.is_finite() { return @scale.length(from, to) / width }
   (to / 2.0 - from / 2.0) / (@high / 2.0 - @low / 2.0)
 }
 
@@ -39,8 +49,16 @@ pub fn Side.shifted(self, x: F64, fraction: F64) -> F64 {
   require x.is_finite(), fraction.abs() <= 1.0
   claim @low <= result <= @high
 
-  width = @high - @low
-  if width.is_finite() { return (x + fraction * width).clamp(@low, @high) }
+  width = @width()
+  length = fraction * width
+
+  // Going to logs and back could leave a move that should reach an end just short of it.
+  if @scale is :log {
+    if length >= @scale.length(x, @high) { return @high }
+    if -length >= @scale.length(@low, x) { return @low }
+  }
+
+  if width.is_finite() { return @scale.moved(x, length).clamp(@low, @high) }
 
   half = fraction * @high / 2.0 - fraction * @low / 2.0
   (2.0 * (x / 2.0 + half)).clamp(@low, @high)
@@ -63,18 +81,18 @@ pub fn Side.thirds(self) -> Thirds? {
 
   claim if result is some(thirds) { thirds.are_in_a_row(self) }
 
-  below = (@center - @low) / 3.0
-  above = (@high - @center) / 3.0
-  (lower_center, lower_cut) = (@low + below, @center - below)
-  (upper_cut, upper_center) = (@center + above, @high - above)
+  below = @scale.length(@low, @center) / 3.0
+  above = @scale.length(@center, @high) / 3.0
+  (lower_center, lower_cut) = (@scale.moved(@low, below), @scale.moved(@center, -below))
+  (upper_cut, upper_center) = (@scale.moved(@center, above), @scale.moved(@high, -above))
   if not (@low <= lower_center < lower_cut <= @center < upper_cut <= upper_center < @high) {
     return none
   }
 
   depth = @depth + 1
   Thirds {
-    lower: Side { low: @low, center: lower_center, high: lower_cut, includes_high: false, depth },
-    middle: Side { low: lower_cut, center: @center, high: upper_cut, includes_high: false, depth },
+    lower: Side { ..self, center: lower_center, high: lower_cut, includes_high: false, depth },
+    middle: Side { ..self, low: lower_cut, high: upper_cut, includes_high: false, depth },
     upper: Side { ..self, low: upper_cut, center: upper_center, depth },
   }
 }
