@@ -11,6 +11,7 @@ import ./internal/descents { Descents }
 import ./internal/dips
 import ./internal/distance { distance_between, hypot_keeps_order }
 import ./internal/ledger { Ledger }
+import ./internal/scale
 import ./internal/side { Side }
 import ./internal/steepness { least_allowed }
 import ./internal/tiling { Tile }
@@ -19,6 +20,13 @@ const default_allowance_per_axis = 1000
 
 // One parameter's range, with both ends included. Equal ends hold the parameter fixed.
 pub data Bounds { low: F64, high: F64 }
+
+// This is `:plain` or `:log`. On a log scale, equal ratios count as equal lengths: in the boxes,
+// and in every fraction of a range. Points are still in the parameter's own units.
+pub type Scale = scale.Scale
+
+// One parameter's range, and the scale to search it on. A log parameter's ends must be above zero.
+pub data ScaledBounds { low: F64, high: F64, scale: Scale = :plain }
 
 // A fraction of each parameter's range.
 pub type Fraction = F64 where 0.0 <= it <= 1.0
@@ -59,6 +67,15 @@ InvalidBounds is Shown {
   }
 }
 
+// The parameter at this position is on a log scale, and has a bound that's zero or negative.
+pub data NotAboveZero { parameter: Size }
+
+NotAboveZero is Shown {
+  fn text(self) -> Text {
+    "parameter {@parameter} is on a log scale, so its bounds must be above zero"
+  }
+}
+
 pub type UnexpectedAnswer = never_requested(Size) | already_answered(Size)
 
 UnexpectedAnswer is Shown {
@@ -78,6 +95,7 @@ pub type Search { ledger: Ledger, followers: Descents = Descents() }
   claim descents.fit(@followers.all, @ledger) and descents.are_up_to_date(@followers.all, @ledger)
   claim every pub method { @followers.continues(old @followers) }
 
+// Starts a search with every parameter on the plain scale.
 pub fn Search.new(bounds: [Bounds]) -> Search fails InvalidBounds {
   claim succeeds == every range in bounds {
     range.low.is_finite() and range.high.is_finite() and range.low <= range.high
@@ -89,15 +107,37 @@ pub fn Search.new(bounds: [Bounds]) -> Search fails InvalidBounds {
       and every point: List<F64> { result.covers(point) == is_within(point, bounds) }
   }
 
-  if bounds.find_where(range => not range.is_valid()) is some(parameter) {
-    fail InvalidBounds { parameter }
+  scaled = bounds.map(range => ScaledBounds { low: range.low, high: range.high })
+  Search.with_scales(scaled) catch NotAboveZero { panic("no parameter is on a log scale") }
+}
+
+// Starts a search in which any parameter may be on a log scale.
+pub fn Search.with_scales(bounds: [ScaledBounds]) -> Search fails InvalidBounds | NotAboveZero {
+  claim succeeds == every range in bounds {
+    range.low.is_finite()
+      and range.high.is_finite()
+      and range.low <= range.high
+      and (range.scale is :plain or range.low > 0.0)
   }
 
-  whole = Tile { sides: bounds.map(range => Side.whole(range.low, range.high)) }
+  claim if succeeds {
+    result.request_count() == 0
+      and result.has_more()
+      and every point: List<F64> { result.covers(point) == is_within(point, ends_of(bounds)) }
+  }
+
+  for parameter, range in bounds {
+    if range.scale is :log and min(range.low, range.high) <= 0.0 { fail NotAboveZero { parameter } }
+    if not range.has_valid_ends() { fail InvalidBounds { parameter } }
+  }
+
+  whole = Tile { sides: bounds.map(range => Side.whole(range.low, range.high, range.scale)) }
   Search { ledger: Ledger(whole) }
 }
 
-fn Bounds.is_valid(self) -> Bool { @low.is_finite() and @high.is_finite() and @low <= @high }
+fn ScaledBounds.has_valid_ends(self) -> Bool {
+  @low.is_finite() and @high.is_finite() and @low <= @high
+}
 
 // Returns the next batch of points to evaluate. Those that don't fit in `limit` come in the next
 // call. Otherwise a batch has a point from each descent that needs one, or if none does, the
@@ -379,6 +419,10 @@ fn Search.sample(self, id: Size) -> Sample {
 pub spec fn is_within(point: [F64], bounds: [Bounds]) -> Bool {
   point.size == bounds.size
     and every axis in 0..bounds.size { bounds[axis].low <= point[axis] <= bounds[axis].high }
+}
+
+pub spec fn ends_of(bounds: [ScaledBounds]) -> [Bounds] {
+  bounds.map(range => Bounds { low: range.low, high: range.high })
 }
 
 pub spec fn Region.has(self, point: [F64]) -> Bool {

@@ -1,10 +1,18 @@
 // Standard test functions for global optimization, with their published ranges and lowest values.
 
-import boxsearch { Bounds, Search }
+import boxsearch { Bounds, Scale, ScaledBounds, Search }
 import math { pi }
 
 pub fn cube(size: Size, low: F64, high: F64) -> List<Bounds> {
   List.filled(size, Bounds { low, high })
+}
+
+pub fn on_scale(scale: Scale, bounds: [Bounds]) -> List<ScaledBounds> {
+  bounds.map(range => ScaledBounds { low: range.low, high: range.high, scale })
+}
+
+pub fn log_search(low: F64, high: F64) -> Search {
+  Search.with_scales([ScaledBounds { low, high, scale: :log }])
 }
 
 pub fn searched(bounds: [Bounds], budget: Size, evaluate: fn([F64]) -> F64?) -> Search {
