@@ -107,6 +107,10 @@ fn surroundings(point: [F64], range: Tile, separation: F64) -> List<(F64, F64)> 
 }
 
 fn stretch_around(center: F64, whole: Side, separation: F64) -> (F64, F64) {
+  if whole.scale is :log {
+    return (whole.shifted(center, -separation), whole.shifted(center, separation))
+  }
+
   (low, high) = (separation * whole.low, separation * whole.high)
   reach = high - low
   if reach.is_finite() { return (center - reach, center + reach) }
@@ -176,11 +180,16 @@ spec fn is_close(point: [F64], center: [F64], range: Tile, separation: F64) -> B
   point.size == range.sides.size
     and center.size == range.sides.size
     and every axis, whole in range.sides {
-      is_in_reach(point[axis], center[axis], separation * whole.high - separation * whole.low)
+      is_close_along(whole, point[axis], center[axis], separation)
     }
 }
 
-spec fn is_in_reach(x: F64, center: F64, reach: F64) -> Bool {
+spec fn is_close_along(whole: Side, x: F64, center: F64, separation: F64) -> Bool {
+  if whole.scale is :log {
+    return whole.shifted(center, -separation) <= x <= whole.shifted(center, separation)
+  }
+
+  reach = separation * whole.high - separation * whole.low
   reach.is_finite() and center - reach <= x <= center + reach
 }
 

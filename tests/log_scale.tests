@@ -147,3 +147,29 @@ test "a descent lands exactly on a log parameter's bound" {
   finish(edit search, point => sign * point[0].ln())
   expect search.descents()[0].status == :settled and search.best()?.point == [edge]
 }
+
+fn two_dips(point: [F64]) -> F64 {
+  min((point[0].log10() + 7.3).powi(2), 0.5 + (point[0].log10() + 3.1).powi(2))
+}
+
+test "two dips that are decades apart are both found and followed" {
+  var search = log_search(1e-9, 1.0)
+  search.run(100, point => two_dips(point))
+  expect search.follow(2) == 2
+  finish(edit search, point => two_dips(point))
+  expect search.descents().all(descent => descent.status is :settled)
+  expect agree(search.dips().map(dip => dip.point[0]), [5.011872e-8, 7.943282e-4], 1e-5)
+  expect search.dips(0.3) == search.dips() and search.dips(0.5) == search.dips()[..1]
+}
+
+test "the separation is the same ratio upward and downward, however wide the range" {
+  (low, high) = each((1.0, 1e10), (1.1, 1.3), (5e-324, F64.max_value()))
+  (deep, shallow) = each((0.2, 0.9), (0.9, 0.2))
+  var search = log_search(low, high)
+  search.run(300, point => {
+    fraction = (point[0].ln() - low.ln()) / (high.ln() - low.ln())
+    min((fraction - deep).abs(), (fraction - shallow).abs() + 0.01)
+  })
+
+  expect search.dips(0.69).size == 2 and search.dips(0.71).size == 1
+}
