@@ -30,6 +30,7 @@ pub fn check(ledger: Ledger, limit: Steepness) fails TooSteep {
 
   best = reading(ledger, ledger.outcomes.best_id else return)
   tiling = ledger.division.tiling
+  noises = noise_by_axis(ledger, limit)
   for id, outcome in ledger.outcomes.all {
     if outcome is not :value(_) { continue }
 
@@ -37,10 +38,10 @@ pub fn check(ledger: Ledger, limit: Steepness) fails TooSteep {
     if ledger.tile_of(id) is some(tile)
         and tiling.parent(tile) is some(parent)
         and ledger.division.outcomes.value(parent) is some(value) {
-      compare(here, Reading { point: tiling.tiles[parent].center(), value }, tiling.range, limit)
+      compare(here, Reading { point: tiling.tiles[parent].center(), value }, noises, limit)
     }
 
-    compare(here, best, tiling.range, limit)
+    compare(here, best, noises, limit)
   }
 }
 
@@ -50,9 +51,9 @@ fn reading(ledger: Ledger, id: Size) -> Reading {
   Reading { point: ledger.point(id), value: ledger.value(id) }
 }
 
-fn compare(from: Reading, to: Reading, range: Tile, limit: Steepness) fails TooSteep {
+fn compare(from: Reading, to: Reading, noises: [F64], limit: Steepness) fails TooSteep {
   (rise, run) = ((from.value - to.value).abs(), between_points(from.point, to.point))
-  position_noise = noise_between(from.point, to.point, range)
+  position_noise = noise_between(from.point, to.point, noises)
   if rise > limit * (run + position_noise) + noise_in(from.value, to.value) {
     fail TooSteep { slope: rise / run, from: from.point, to: to.point }
   }
@@ -60,13 +61,28 @@ fn compare(from: Reading, to: Reading, range: Tile, limit: Steepness) fails TooS
 
 // How far rounding may throw off the distance between two points. A parameter in which they agree
 // is rounded alike for both, and a large one would excuse any slope.
-fn noise_between(a: [F64], b: [F64], range: Tile) -> F64 {
+fn noise_between(a: [F64], b: [F64], noises: [F64]) -> F64 {
   var total = 0.0
-  for axis, whole in range.sides {
-    if a[axis] != b[axis] { total += noise_in(whole.low, whole.high) }
+  for axis, least in noises {
+    if a[axis] != b[axis] { total += max(least, noise_in(a[axis], b[axis])) }
   }
 
   total
+}
+
+// How far rounding may throw off each parameter even where it's small, since the function may add
+// it to something as large as its bounds. A log parameter's upper bound would excuse any slope in
+// its lowest decades, so it excuses no more than the rounding in the largest value.
+fn noise_by_axis(ledger: Ledger, limit: Steepness) -> List<F64> {
+  var largest = 0.0
+  for outcome in ledger.outcomes.all {
+    if outcome is :value(value) { largest = max(largest, value.abs()) }
+  }
+
+  ledger.division.tiling.range.sides.map(whole => match whole.scale {
+    :plain => noise_in(whole.low, whole.high)
+    :log => noise_in(whole.low, whole.high).min_ignoring_nan(noise * largest / limit)
+  })
 }
 
 // Floats get no closer together below the smallest normal one, so rounding gets no smaller.

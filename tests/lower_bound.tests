@@ -1,7 +1,7 @@
 import big { Integer }
 import boxsearch { Bounds, Sample, Search, TooSteep }
 import random
-import ./functions { cube, distance, finish, searched }
+import ./functions { cube, distance, finish, log_search, searched }
 
 test "one box's bound is its value less the drop to a corner" {
   search = searched([Bounds { low: 0.0, high: 6.0 }, Bounds { low: 10.0, high: 18.0 }], 1, _ => 1.0)
@@ -128,6 +128,39 @@ test "rounding is allowed for in a large parameter in which two points differ" {
   var bounds = cube(1, 0.0, 1.0)
   bounds.insert(axis, Bounds { low: 1e9, high: 1e9 + 1.0 })
   search = searched(bounds, 300, point => 0.1 * point[axis] - 1e8)
+  expect search.lower_bound(0.1) succeeds
+  expect search.lower_bound(0.099) fails TooSteep { .. }
+}
+
+test "a slope along a log parameter is in its own units" {
+  var search = log_search(1.0, 1e6)
+  search.run(3, point => 5.0 * point[0])
+  expect search.lower_bound(4.0) fails TooSteep { .. }
+  _ = search.lower_bound(4.0) catch e {
+    expect e == TooSteep { slope: 5.0, from: [1000.0], to: [10.0] }
+  }
+
+  // The last box's far edge is 900,000 from its center, where the value is 500,000.
+  expect search.lower_bound(6.0) is some(bound) and -4.900_001e6 <= bound <= -4.9e6
+}
+
+test "a log parameter's upper bound doesn't hide a slope in its lowest decades" {
+  (low, high) = each((1e-18, 1.0), (1.0, 1e20), (1e-100, 1e100))
+  var search = log_search(low, high)
+  search.run(1000, point => 5.0 * min(point[0], 100.0 * low))
+  expect search.lower_bound(each(0.01, 4.999_999)) fails TooSteep { .. }
+  expect search.lower_bound(5.0) is some(bound) and bound <= 5.0 * low
+}
+
+test "an exact limit is accepted where a function loses the digits of a tiny log parameter" {
+  var search = log_search(each(1e-9, 1e-20), each(0.01, 1.0, 1e6))
+  search.run(2000, point => 1.0 - (-point[0]).exp())
+  expect search.lower_bound(1.0) is some(bound) and bound <= 1e-9
+}
+
+test "rounding in a log parameter's own size is allowed for" {
+  var search = log_search(1e9, 1e9 + 1.0)
+  search.run(300, point => 0.1 * point[0] - 1e8)
   expect search.lower_bound(0.1) succeeds
   expect search.lower_bound(0.099) fails TooSteep { .. }
 }
