@@ -1,11 +1,11 @@
 // A caller who writes down each request and answer, to judge a search by.
 
-import boxsearch { Bounds, Sample, Search }
+import boxsearch { Sample, ScaledBounds, Search }
 import random
-import ./functions { cube }
+import ./functions { cube, on_scale }
 
 pub data Caller {
-  bounds: List<Bounds>,
+  bounds: List<ScaledBounds>,
   search: Search,
   points: List<List<F64>> = [],
   ids: Map<List<u64>, Size> = Map(),
@@ -13,7 +13,9 @@ pub data Caller {
   waiting: List<Size> = [],
 }
 
-pub fn Caller.new(bounds: [Bounds]) -> Caller { Caller { bounds, search: Search(bounds) } }
+pub fn Caller.new(bounds: [ScaledBounds]) -> Caller {
+  Caller { bounds, search: Search.with_scales(bounds) }
+}
 
 fn key_of(point: [F64]) -> List<u64> { point.map(x => (x + 0.0).bits()) }
 
@@ -49,22 +51,33 @@ pub fn Caller.answer_all(edit self, terrain: Terrain) {
 }
 
 // Where floats are few, descents and boxes often need the same points.
-pub type Range = line | uneven | whole_numbers | around_zero | widest
+pub type Range =
+  | line
+  | uneven
+  | whole_numbers
+  | around_zero
+  | widest
+  | mixed
+  | coarse_log
+  | widest_log
 
-pub fn Range.bounds(self) -> List<Bounds> {
+pub fn Range.bounds(self) -> List<ScaledBounds> {
   match self {
-    :line => cube(1, 0.0, 1.0)
-    :uneven => cube(1, -3000.0, 500.0) + cube(1, 7.0, 7.0) + cube(2, 0.01, 0.02)
-    :whole_numbers => cube(2, F64(1 << 52), F64((1 << 52) + 40))
-    :around_zero => cube(1, -6e-323, 6e-323) + cube(1, -4e-323, -0.0)
-    :widest => cube(2, -F64.max_value(), F64.max_value())
+    :line => on_scale(:plain, cube(1, 0.0, 1.0))
+    :uneven => on_scale(:plain, cube(1, -3000.0, 500.0) + cube(1, 7.0, 7.0) + cube(2, 0.01, 0.02))
+    :whole_numbers => on_scale(:plain, cube(2, F64(1 << 52), F64((1 << 52) + 40)))
+    :around_zero => on_scale(:plain, cube(1, -6e-323, 6e-323) + cube(1, -4e-323, -0.0))
+    :widest => on_scale(:plain, cube(2, -F64.max_value(), F64.max_value()))
+    :mixed => on_scale(:plain, cube(1, -1.0, 2.0)) + on_scale(:log, cube(1, 3e-9, 0.7))
+    :coarse_log => on_scale(:log, cube(1, 5e-324, 3e-322) + cube(1, 1e16, 1e16 + 80.0))
+    :widest_log => on_scale(:log, cube(2, 5e-324, F64.max_value()))
   }
 }
 
 // Only `falling` depends on the request's id.
 pub type Terrain = bowl(u8) | slope | ripples | terraces(u8) | rubble(u8) | extremes(u8) | falling
 
-fn Terrain.at(self, point: [F64], bounds: [Bounds], id: Size) -> F64? {
+fn Terrain.at(self, point: [F64], bounds: [ScaledBounds], id: Size) -> F64? {
   scaled = List.filled_by(point.size, axis => fraction_of(point[axis], bounds[axis]))
   match self {
     :bowl(bottom) => scaled.sum(x => (x - F64(bottom) / 200.0).powi(2))
@@ -77,10 +90,19 @@ fn Terrain.at(self, point: [F64], bounds: [Bounds], id: Size) -> F64? {
   }
 }
 
-fn fraction_of(x: F64, range: Bounds) -> F64 {
+pub fn fraction_of(x: F64, range: ScaledBounds) -> F64 {
   if range.low == range.high { return 0.0 }
+  if is_curved(range) {
+    return (x.ln() - range.low.ln()) / (range.high.ln() - range.low.ln())
+  }
+
   if range.high == F64.max_value() { return 0.5 + x / range.high / 2.0 }
   (x - range.low) / (range.high - range.low)
+}
+
+// In a very narrow range the logs are too close to subtract, but the two scales agree.
+pub fn is_curved(range: ScaledBounds) -> Bool {
+  range.scale is :log and range.high / range.low > 1.0 + 1e-12
 }
 
 fn pick(point: [F64], seed: u8, count: Size) -> Size {

@@ -1,9 +1,9 @@
 // The rules that must hold with descents, on awkward ranges and values, and with late answers.
 
-import boxsearch { Bounds, Descent, Region, Tolerance }
+import boxsearch { Bounds, Descent, Region, ScaledBounds, Search, Tolerance }
 import random
-import ./caller { Caller, Precision, Range, Terrain }
-import ./functions { finish, is_descending, searched }
+import ./caller { Caller, Precision, Range, Terrain, is_curved }
+import ./functions { finish, is_descending }
 
 type Step = ask(u8) | answer(u8) | rounds(u8) | follow(u8, Precision, u8)
 type Steps = List<Step> where it.size <= 20
@@ -84,13 +84,34 @@ fn expect_settled(caller: Caller, descent: Descent, tolerance: F64) {
     for fraction in [tolerance, -tolerance] {
       var point = copy descent.lowest.point
       point[axis] = moved(point[axis], fraction, range).clamp(range.low, range.high)
-      answer = caller.answers.get(caller.id_of(point)) else panic("{point} has no answer")
-      if answer is some(value) { expect value >= descent.lowest.value }
+      if is_curved(range) {
+        // The logs here aren't rounded as the search's are.
+        expect caller.points.any(
+          other => is_almost(other, point, axis) and is_no_lower(caller, other, descent)
+        )
+      } else {
+        expect is_no_lower(caller, point, descent)
+      }
     }
   }
 }
 
-fn moved(x: F64, fraction: F64, range: Bounds) -> F64 {
+fn is_no_lower(caller: Caller, point: [F64], descent: Descent) -> Bool {
+  answer = caller.answers.get(caller.id_of(point)) else return false
+  not (answer is some(value) and value < descent.lowest.value)
+}
+
+fn is_almost(other: [F64], point: [F64], rounded_axis: Size) -> Bool {
+  every axis, x in point {
+    other[axis].is_near(x, if axis == rounded_axis { 1e-12 * x + 5e-324 } else { 0.0 })
+  }
+}
+
+fn moved(x: F64, fraction: F64, range: ScaledBounds) -> F64 {
+  if is_curved(range) {
+    return (x.ln() + fraction * (range.high.ln() - range.low.ln())).exp()
+  }
+
   if range.high == F64.max_value() { return 2.0 * (x / 2.0 + fraction * range.high) }
   x + fraction * (range.high - range.low)
 }
@@ -157,15 +178,31 @@ test "a descent ends for any bounds, tolerance and values" (
 ) {
   drawn = ends.map(((a, b)) => Bounds { low: min(a, b), high: max(a, b) })
   for high in [0.0, 5e-324, 1e300] {
-    var search = searched(drawn + [Bounds { low: 0.0, high }], 1, _ => F64.max_value()), calls = 0
-    for finer in [tolerance, 5e-324] {
-      _ = search.follow(1, tolerance: finer, allowance: 400)
-      finish(edit search, _ => {
-        calls += 1
-        values[calls % 7].map(value => value - F64(calls / 50))
-      })
-    }
-
-    expect calls <= 800 and search.dips().first() == search.best()
+    expect_descents_end(Search(drawn + [Bounds { low: 0.0, high }]), tolerance, values)
   }
+}
+
+type Positive = F64 where it.is_finite() and it > 0.0
+
+test "a descent ends for any bounds on a log scale" (
+  ends: [(Positive, Positive); 2],
+  tolerance: Tolerance,
+  values: [F64?; 7],
+) {
+  drawn = ends.map(((a, b)) => ScaledBounds { low: min(a, b), high: max(a, b), scale: :log })
+  expect_descents_end(Search.with_scales(drawn), tolerance, values)
+}
+
+fn expect_descents_end(take search: Search, tolerance: Tolerance, values: [F64?; 7]) {
+  search.run(1, _ => F64.max_value())
+  var calls = 0
+  for finer in [tolerance, 5e-324] {
+    _ = search.follow(1, tolerance: finer, allowance: 400)
+    finish(edit search, _ => {
+      calls += 1
+      values[calls % 7].map(value => value - F64(calls / 50))
+    })
+  }
+
+  expect calls <= 800 and search.dips().first() == search.best()
 }

@@ -1,8 +1,8 @@
-import boxsearch { Bounds, Region, Sample, Search }
+import boxsearch { Bounds, Region, Sample, ScaledBounds, Search }
 import math { pi }
-import ./caller { Caller, Precision, Range, Terrain }
+import ./caller { Caller, Precision, Range, Terrain, fraction_of }
 import ./functions {
-  Standard, cube, distance, finish, himmelblau, rosenbrock, rosenbrock_bounds, searched,
+  Standard, cube, distance, finish, himmelblau, on_scale, rosenbrock, rosenbrock_bounds, searched,
   shekel5_wells,
 }
 
@@ -86,9 +86,12 @@ fn touch(a: Region, b: Region) -> Bool {
   }
 }
 
-fn are_near(a: [F64], b: [F64], bounds: [Bounds], separation: F64) -> Bool {
+fn are_near(a: [F64], b: [F64], bounds: [ScaledBounds], separation: F64) -> Bool {
   every axis, range in bounds {
-    (a[axis] - b[axis]).abs() <= separation * (range.high - range.low)
+    match range.scale {
+      :plain => (a[axis] - b[axis]).abs() <= separation * (range.high - range.low)
+      :log => (fraction_of(a[axis], range) - fraction_of(b[axis], range)).abs() <= separation
+    }
   }
 }
 
@@ -126,7 +129,12 @@ fn is_inside(point: [F64], box: Region) -> Bool {
   every axis, span in box.spans { span.low <= point[axis] <= span.high }
 }
 
-fn plain_dips(boxes: [Region], requested: Size, bounds: [Bounds], separation: F64) -> List<Sample> {
+fn plain_dips(
+  boxes: [Region],
+  requested: Size,
+  bounds: [ScaledBounds],
+  separation: F64,
+) -> List<Sample> {
   var dips = List<Sample>()
   for id, box in boxes[..requested] {
     value = box.value else continue
@@ -166,7 +174,8 @@ test "the dips are those that a plain search of the boxes finds" (heights: [Heig
 
     boxes = ground(search, before_round)
     for separation in [0.0, 0.2, 0.45] {
-      expect search.dips(separation) == plain_dips(boxes, heights.size, bounds, separation)
+      expect search.dips(separation)
+        == plain_dips(boxes, heights.size, on_scale(:plain, bounds), separation)
       expect search.dips(separation).first() == search.best()
     }
   }
@@ -297,7 +306,7 @@ test "with descents, the dips are those that a plain search of all the points fi
   terrain: Terrain,
   turns: [(Precision, u8); 4],
 ) {
-  for range in [Range.line, :uneven, :whole_numbers] {
+  for range in [Range.line, :uneven, :whole_numbers, :mixed] {
     var caller = Caller(range.bounds())
     for (precision, allowance) in turns {
       _ = caller.search.follow(4, 0.0, precision.tolerance, Size(allowance % 10))
