@@ -1,6 +1,8 @@
 // Laws about whole searches, whatever calls they're made of. Users can't import this file.
 
-import ./boxsearch { Bounds, Fraction, Region, Sample, Search, Tolerance, is_within }
+import ./boxsearch {
+  Bounds, Fraction, Region, Sample, Scale, ScaledBounds, Search, Tolerance, is_within,
+}
 
 // A `run` has a budget, and the answer to each request by its id. That can stand for any function,
 // even one that remembers its calls.
@@ -19,7 +21,22 @@ pub data Diary {
   boxes: List<Region>,
 }
 
-pub fn make_calls(bounds: [Bounds], calls: [Call]) -> Diary {
+// With no scales, this starts the search as a program that marks no parameter does.
+fn started(bounds: [Bounds], scales: [Scale]) -> Search {
+  claim if succeeds {
+    result.request_count() == 0
+      and every point: List<F64> { result.covers(point) == is_within(point, bounds) }
+  }
+
+  if scales.is_empty() { return Search(bounds) }
+  Search.with_scales(List.filled_by(bounds.size, axis => ScaledBounds {
+    low: bounds[axis].low,
+    high: bounds[axis].high,
+    scale: scales[axis],
+  }))
+}
+
+pub fn make_calls(bounds: [Bounds], scales: [Scale], calls: [Call]) -> Diary {
   // Each point within the bounds is in exactly one box, and no other point is in any.
   claim if succeeds {
     every point: List<F64> {
@@ -51,7 +68,7 @@ pub fn make_calls(bounds: [Bounds], calls: [Call]) -> Diary {
     every success in result.successes { result.best is some(best) and best.value <= success.1 }
   }
 
-  var search = Search(bounds), points = List<List<F64>>(), successes = List<(Size, F64)>()
+  var search = started(bounds, scales), points = List<List<F64>>(), successes = List<(Size, F64)>()
   spec start = search
   for call in calls {
     invariant search.continues(start) and points.size == search.request_count()
@@ -70,6 +87,7 @@ pub fn make_calls(bounds: [Bounds], calls: [Call]) -> Diary {
       }
     }
 
+    spec before = search
     match call {
       :ask(limit) => points += search.ask(limit).map(request => request.point)
       :tell(id, answer) => {
@@ -86,6 +104,11 @@ pub fn make_calls(bounds: [Bounds], calls: [Call]) -> Diary {
       :follow(count, separation, tolerance, allowance) => {
         _ = search.follow(count, separation, tolerance, allowance)
       }
+    }
+
+    prove search.continues(before) and points.size == search.request_count()
+    prove every id in before.request_count()..points.size {
+      identical(points[id], search.point_of(id))
     }
   }
 

@@ -108,7 +108,7 @@ fn surroundings(point: [F64], range: Tile, separation: F64) -> List<(F64, F64)> 
 
 fn stretch_around(center: F64, whole: Side, separation: F64) -> (F64, F64) {
   if whole.scale is :log {
-    return (whole.shifted(center, -separation), whole.shifted(center, separation))
+    return (whole.shifted_by_ratio(center, -separation), whole.shifted_by_ratio(center, separation))
   }
 
   (low, high) = (separation * whole.low, separation * whole.high)
@@ -186,7 +186,9 @@ spec fn is_close(point: [F64], center: [F64], range: Tile, separation: F64) -> B
 
 spec fn is_close_along(whole: Side, x: F64, center: F64, separation: F64) -> Bool {
   if whole.scale is :log {
-    return whole.shifted(center, -separation) <= x <= whole.shifted(center, separation)
+    return whole.shifted_by_ratio(center, -separation)
+      <= x
+      <= whole.shifted_by_ratio(center, separation)
   }
 
   reach = separation * whole.high - separation * whole.low

@@ -49,22 +49,30 @@ pub fn Side.shifted(self, x: F64, fraction: F64) -> F64 {
   require x.is_finite(), fraction.abs() <= 1.0
   claim @low <= result <= @high
 
-  width = @width()
-  length = fraction * width
-
-  // Going to logs and back could leave a move that should reach an end just short of it.
   if @scale is :log {
-    if length >= @scale.length(x, @high) { return @high }
-    if -length >= @scale.length(@low, x) { return @low }
+    moved = @shifted_by_ratio(x, fraction)
+    if moved.is_nan() { panic("a number on a log side is above zero") }
+    return moved
   }
 
-  if width.is_finite() { return @scale.moved(x, length).clamp(@low, @high) }
+  width = @width()
+  if width.is_finite() { return (x + fraction * width).clamp(@low, @high) }
 
   half = fraction * @high / 2.0 - fraction * @low / 2.0
   (2.0 * (x / 2.0 + half)).clamp(@low, @high)
 }
 
-// The same, but a move that would be lost to rounding goes to the next float.
+// What `shifted` does on a log side. This can't panic, so a spec function can call it.
+pub fn Side.shifted_by_ratio(self, x: F64, fraction: F64) -> F64 {
+  length = fraction * @width()
+
+  // Going to logs and back could leave a move that should reach an end just short of it.
+  if length >= @scale.length(x, @high) { return @high }
+  if -length >= @scale.length(@low, x) { return @low }
+  @scale.moved(x, length).clamp(@low, @high)
+}
+
+// Like `shifted`, but a move that would be lost to rounding goes to the next float.
 pub fn Side.nudged(self, x: F64, fraction: F64) -> F64 {
   claim @low <= result <= @high
 
