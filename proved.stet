@@ -106,6 +106,11 @@ pub fn make_calls(bounds: [Bounds], scales: [Scale], calls: [Call]) -> Diary {
       }
     }
 
+    // A call keeps the earlier points and values, and the caller sees each new point.
+    prove every id: Size {
+      if before.value_of(id) is not none { identical(search.value_of(id), before.value_of(id)) }
+    }
+
     prove search.continues(before) and points.size == search.request_count()
     prove every id in before.request_count()..points.size {
       identical(points[id], search.point_of(id))
