@@ -1,9 +1,9 @@
 // Runs long searches in which a third of the evaluations fail, which is the slowest case for the
-// dips and the lower bound, and one with thousands of descents.
+// dips and the lower bound, one with thousands of descents, and one on log scales.
 
 import math { tau }
 
-import boxsearch { Bounds, Search }
+import boxsearch { Bounds, ScaledBounds, Search }
 
 // Rastrigin's function has a dip near each point whose numbers are whole. Its minimum is 0.
 fn rastrigin(point: [F64]) -> F64 { point.sum(x => x * x + 10.0 - 10.0 * (tau * x).cos()) }
@@ -44,6 +44,18 @@ fn follow_every_dip() {
   }
 }
 
+fn search_decades() {
+  var search =
+    Search.with_scales(List.filled(2, ScaledBounds { low: 4e-5, high: 2.5e5, scale: :log }))
+  search.run(1_000_000, point => rastrigin(point.map(x => x.log10())))
+  dips = search.dips()
+  if dips.size != 100 {
+    panic("found {dips.size} dips in ten decades by ten, and there are 100")
+  }
+
+  if dips[0].point.any(x => not x.is_near(1.0, 1e-6)) { panic("the best is at {dips[0].point}") }
+}
+
 fn main() {
   dips = checked_search(2, 1_000_000).dips()
   if dips.size != 100 { panic("found {dips.size} dips, and there are 100") }
@@ -51,4 +63,5 @@ fn main() {
 
   _ = checked_search(10, 20_000)
   follow_every_dip()
+  search_decades()
 }
