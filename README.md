@@ -49,6 +49,7 @@ demo/main.stet fits a model to measurements in the same way.
 | Call | What it does |
 |-|-|
 | `Search(bounds)` | Starts a search. It fails if a parameter's bounds are reversed or aren't finite. Equal bounds hold a parameter fixed. |
+| `Search.with_scales(bounds)` | The same, with a `ScaledBounds` for each parameter, whose `scale` is `:plain` by default, or `:log`. It also fails, with `NotAboveZero`, if a log parameter has a bound that's zero or negative. |
 | `ask(limit)` | Returns the next batch of requests. The limit is optional, and a limit of 0 returns nothing and changes nothing. Otherwise the batch is empty if no descent needs a point, and every box is waiting for its answer or too small to split. |
 | `tell(id, value)` | Answers a request, once and in any order. None, a NaN or an infinity of either sign means that the evaluation failed. Answer every request, since its box or descent waits until you do. |
 | `run(budget, point => …)` | Asks and tells for you, one point at a time. Call it again to go on. |
@@ -59,6 +60,40 @@ demo/main.stet fits a model to measurements in the same way.
 | `dips(separation)` | Returns the lowest point of each dip, starting with the best. |
 | `lower_bound(limit)` | Returns a value that the function can't go below, if it's never steeper than the limit. |
 | `boxes()` | Returns the boxes, to plot or inspect. With descents, a box's position isn't its request's id. |
+
+**A log scale** suits a parameter that spans many decades, such as a rate or a concentration. One
+search can mix both scales:
+
+```stet
+import local/boxsearch { ScaledBounds, Search }
+
+// Each concentration, and the response that was measured there.
+const measured = [(1e-9, 2.8), (1e-8, 21.8), (1e-7, 66.9), (1e-6, 84.5)]
+
+fn error(top: F64, k: F64) -> F64 {
+  measured.sum(((c, response)) => (top * c / (c + k) - response).powi(2))
+}
+
+fn main() {
+  var search = Search.with_scales([
+    ScaledBounds { low: 10.0, high: 200.0 },
+    ScaledBounds { low: 1e-11, high: 0.01, scale: :log },
+  ])
+
+  search.run(500, point => error(point[0], point[1]))
+  if search.best() is some(best) {
+    Console.print("top {best.point[0].to_fixed(0)}, k {best.point[1].to_fixed(9)}")
+  }
+}
+```
+```text
+top 87, k 0.000000030
+```
+Along a log parameter, equal ratios count as equal lengths. A box's center is the geometric mean of
+its edges, and a cut makes three parts of equal ratio. A box's size, the `separation` of dips, and a
+descent's steps and `tolerance` are fractions of the range in that sense, so on 1 to 1e10, 0.1 is a
+factor of ten. Bounds, points, boxes, slopes and the limit on steepness stay in your own units. The
+boxes in the top decades are wide in those units, so the lower bound is usually looser.
 
 **Dips** are judged from the points so far. A point counts if no box that touches its own is lower,
 and no better point is within `separation` of it in every parameter. That's a fraction of each
@@ -113,8 +148,9 @@ away from a minimum at the edge. Even so, such a minimum can take tens of thousa
 or more, in four or more parameters.
 
 ## What's proved
-These hold for any bounds and any sequence of `ask`, `tell`, `run` and `follow`, in the very floats
-that you see. They cover the calls that return. The claims are in boxsearch.stet and proved.stet.
+These hold for any bounds, on either scale, and any sequence of `ask`, `tell`, `run` and `follow`,
+in the very floats that you see. They cover the calls that return. The claims are in boxsearch.stet
+and proved.stet.
 - Every point within the bounds is in exactly one box, and no box reaches outside them.
 - No point is requested twice, or outside the bounds.
 - The best point is one that you gave a finite value for, and you gave none lower. There is one as
@@ -132,7 +168,8 @@ that you see. They cover the calls that return. The claims are in boxsearch.stet
 - Each dip is a point that you gave that value for, and no better point of either kind is within
   `separation`. It's a descent's lowest point, or else no path through touching boxes with values
   leads lower without first going up. It's not a start that its descent has left. The first dip is
-  the best point. The value that stands in for a box with no answer yet is only tested.
+  the best point. The value that stands in for a box with no answer yet is only tested, and so is
+  the arithmetic that turns `separation` into a ratio.
 - A descent makes no more requests than its allowance, and its lowest value is never above its
   start's. While one is going, there's a point to ask for or a request to answer, and it can't go on
   reusing answers forever. That last claim is in internal/descent.stet.
@@ -150,6 +187,8 @@ that you see. They cover the calls that return. The claims are in boxsearch.stet
   checked at run time.
 - How a box's size is measured, and that it's only too small to split when a few floats are left in
   it. The proofs take both from the code. So how soon a failed box is split is only tested too.
+- That centers, cuts, separations, steps and tolerances go by ratios along a log parameter, from
+  ranges of a few floats to the widest.
 - That the other boxes chosen in a round are those that the method defines, and that the rule for
   ties changes no point of a search that has no ties or failures.
 - What ignored parameters cost, and that boxes are split along every free parameter when values tie.
@@ -164,7 +203,7 @@ that you see. They cover the calls that return. The claims are in boxsearch.stet
 - That `hypot` keeps that order, that the bound also holds in exact arithmetic, and that it closes
   in on the minimum.
 - That `lower_bound` accepts a limit that's right, and which wrong ones it refuses, however large
-  the parameters in which two points agree.
+  the parameters in which two points agree, or a log parameter's upper bound.
 - That a fixed parameter changes nothing else.
 - That the search finds the minimum. On Branin, six-hump camel, Goldstein-Price, Hartman 3 and 6 and
   Shekel 5 it's within 0.01% in 300 evaluations, and on Shubert in 3,500. That's on their usual
