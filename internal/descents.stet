@@ -39,6 +39,7 @@ pub fn Descents.enter_steps(edit self, edit ledger: Ledger) {
   claim (old self).need_points() or identical(ledger, old ledger)
 
   for at in 0..@all.size {
+    // One descent's step only adds to the ledger, so all the others still agree with it.
     invariant fit(@all, ledger)
       and @continues(old self)
       and are_up_to_date(@all, ledger)
