@@ -149,8 +149,8 @@ or more, in four or more parameters.
 
 ## What's proved
 These hold for any bounds, on either scale, and any sequence of `ask`, `tell`, `run` and `follow`,
-in the very floats that you see. They cover the calls that return. The claims are in boxsearch.stet
-and proved.stet.
+in the very floats that you see. They don't rule out a panic, or a call that never returns. Most of
+the claims are in boxsearch.stet and proved.stet.
 - Every point within the bounds is in exactly one box, and no box reaches outside them.
 - No point is requested twice, or outside the bounds.
 - The best point is one that you gave a finite value for, and you gave none lower. There is one as
@@ -163,30 +163,34 @@ and proved.stet.
 - `ask` only holds back a point if the batch has reached its limit. Unless that limit is 0, the
   batch is only empty when no descent needs a new point, and every box is waiting for its answer or
   is too small to split.
-- `run` makes as many requests as its budget, unless no point is left, and answers each one. That's
-  proved for a function that can give any series of answers.
-- Each dip is a point that you gave that value for, and no better point of either kind is within
-  `separation`. It's a descent's lowest point, or else no path through touching boxes with values
-  leads lower without first going up. It's not a start that its descent has left. The first dip is
-  the best point. The value that stands in for a box with no answer yet is only tested, and so is
-  the arithmetic that turns `separation` into a ratio.
+- `run` makes as many requests as its budget, unless no point is left, and answers each one.
+- The first dip is the best point. Each dip has the value that you gave for it, and no better point
+  is within `separation`, whether a box or a descent asked for it.
+- A dip is either a descent's lowest point, or a point from which you can't get lower through
+  touching boxes with values, without first going up. It's never a start that its descent has left.
+  That every such point is listed is only tested, and so is how a box with no answer yet counts.
 - A descent makes no more requests than its allowance, and its lowest value is never above its
-  start's. While one is going, there's a point to ask for or a request to answer, and it can't go on
-  reusing answers forever. That last claim is in internal/descent.stet.
-- A descent is only called settled if the points one tolerance up and down from its lowest have been
-  answered, and none is lower. The arithmetic that places those points is only tested.
+  start's. While it's going, there's a point to ask for or a request to answer, and it can't go on
+  reusing answers forever.
+- A descent is only called settled if the points one tolerance up and down from its lowest, in each
+  parameter, have been answered, and each either failed or is no lower. It isn't proved that a
+  descent gets near the bottom of its dip, even if it has settled.
 - The lower bound is never above the best value.
-- To go below the lower bound at any point within the bounds, the function would have to fall from a
-  value that you gave more steeply than your limit allows. That's with the distance and the fall
-  worked out in floats, and it supposes that std's `hypot` keeps the order of lengths to within one
-  float.
+- To go below the lower bound anywhere within the bounds, the function would have to fall from a
+  value that you gave more steeply than your limit allows. The distance and the fall are worked out
+  in floats, and the proof assumes that std's `hypot` keeps lengths in order, to within one float.
+  It isn't proved that the bound is close, or that a wrong limit is refused.
+
+Several of these rules depend on measurements, which the proofs take from the code. So these are
+only tested: which boxes are the largest or too small, where a point one tolerance away is, and what
+ratio a `separation` is along a log parameter.
 
 ## What's only tested
 - That calls return without a panic, even for extreme ranges and values. That a box's center is
   inside it, that its size isn't negative or a NaN, and that a descent's step isn't a NaN, are
   checked at run time.
-- How a box's size is measured, and that it's only too small to split when a few floats are left in
-  it. The proofs take both from the code. So how soon a failed box is split is only tested too.
+- That a box is only too small to split when a few floats are left in it, and how soon a failed box
+  is split.
 - That centers, cuts, separations, steps and tolerances go by ratios along a log parameter, from
   ranges of a few floats to the widest.
 - That the other boxes chosen in a round are those that the method defines, and that the rule for
