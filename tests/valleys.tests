@@ -1,7 +1,9 @@
 // A descent follows a smooth valley to the bottom, however many boxes came before it.
 
 import boxsearch { Bounds }
-import ./functions { finish, searched }
+import math { tau }
+import random
+import ./functions { cube, distance, finish, searched }
 
 fn line_error(point: [F64]) -> F64 {
   var total = 0.0
@@ -29,4 +31,49 @@ test "a straight line is fitted after any budget" {
   descent = search.descents()[0]
   expect descent.status == :settled and descent.request_count <= 1000
   expect descent.lowest.point[1].is_near(0.5, 0.001)
+}
+
+// A quadratic whose curvatures go from 1 to `narrowness`, along axes that are mirrored in a plane.
+data Valley { bottom: List<F64>, normal: List<F64>, narrowness: F64 }
+
+fn Valley.at(self, point: [F64]) -> F64 {
+  offsets = List.filled_by(point.size, axis => point[axis] - @bottom[axis])
+  across = List.filled_by(point.size, axis => offsets[axis] * @normal[axis]).sum()
+  var total = 0.0
+  for axis, offset in offsets {
+    mirrored = offset - 2.0 * across * @normal[axis] / @normal.sum(x => x * x)
+    total += @narrowness.pow(F64(axis) / F64(point.size - 1)) * mirrored.powi(2)
+  }
+
+  total
+}
+
+test "a descent reaches the bottom of a tilted valley, whatever its width and the budget" {
+  var rng = random.new(u64(each(0..60)))
+  size = 2 + rng.below(2)
+  valley = Valley {
+    bottom: List.filled_by(size, _ => 0.1 + 0.8 * rng.float()),
+    normal: List.filled_by(size, _ => rng.float() - 0.5),
+    narrowness: F64(10).pow(2.0 + 4.0 * rng.float()),
+  }
+
+  boxed = searched(cube(size, 0.0, 1.0), 20 << rng.below(10), point => valley.at(point))
+  for tolerance in [1e-8, 1e-6, 1e-4] {
+    var search = copy boxed
+    expect search.follow(1, tolerance: tolerance) == 1
+    finish(edit search, point => valley.at(point))
+    descent = search.descents()[0]
+    expect descent.status == :settled
+    expect distance(descent.lowest.point, valley.bottom) <= 10.0 * tolerance
+  }
+}
+
+fn rastrigin(point: [F64]) -> F64 { point.sum(x => 10.0 + x * x - 10.0 * (tau * x).cos()) }
+
+test "descents in round dips are cheap, and each keeps to its own" {
+  var search = searched(cube(2, -5.12, 5.3), 20_000, point => rastrigin(point))
+  expect search.dips().size == 121 and search.follow(200) == 121
+  finish(edit search, point => rastrigin(point))
+  expect search.descents().all(descent => descent.status is :settled)
+  expect search.request_count() <= 35_000 and search.dips().size == 121
 }
