@@ -61,4 +61,7 @@
   one that was started first. A descent that has run out stays so, whatever is answered later.
 - A descent's first steps are about a quarter of the box that its start is in, so on coarse boxes it
   can end in a neighboring dip that's lower.
+- A descent follows a smooth valley however many boxes came before it. With two or more free
+  parameters its steps shrink 256-fold before it settles, even below the tolerance, so one that
+  starts at the very bottom still takes about 40 requests in two parameters.
 - Where a tolerance is too fine to change a parameter's float, a descent checks the next float.

@@ -117,6 +117,13 @@ never change which boxes are cut. A descent can land exactly on a bound. It ends
 - It has **run out** when it needs a request beyond its `allowance`, which is 1,000 for each free
   parameter by default. Follow again to go on from there.
 
+A smooth valley can still be too narrow for a tolerance, and the descent then settles part of the way
+down with no warning. That starts to happen when the valley runs across the parameters and is some
+10,000 times longer than it's wide, at a tolerance of 1e-6 or coarser. To check a fit, follow it
+again at a tolerance that's 100 times finer, until it stops moving. It also helps to make the
+parameters less alike, as by counting years from the middle of your data, and to leave out any large
+constant from the value, since a slope that's lost in rounding is level ground.
+
 A dip counts toward `count` but gets no new descent if it's the lowest point of one that's still
 going, or that settled at this tolerance or a finer one. A smooth dip in two parameters takes about
 70 to 450 requests, and a fit of two decays, in four, about 1,500.

@@ -17,6 +17,10 @@ const share_of_progress = 0.1
 // could go around among reused answers forever, since those use no allowance.
 const patience_per_axis = 50
 
+// A simplex has to flatten against a narrow valley's walls before it can tell which way the floor
+// falls. So however small it begins, it hasn't closed in until it's this many times smaller.
+const least_shrinkage = 256.0
+
 pub type State = needs(List<F64>) | waits(Size) | settled | run_out
 
 // The points are ids in the ledger. `steps` has those that this descent was the first to need.
@@ -33,8 +37,9 @@ pub type Descent {
   claim if @state is :needs(_) { @steps.size < @allowance }
   claim if @state is :run_out { @steps.size == @allowance }
 
-// One simplex's run, which is over when it has no patience left.
-type Walk { frame: Frame, simplex: Simplex, patience: Size }
+// One simplex's run, which is over when it has no patience left. That's at once if the simplex has
+// closed in to `last_extents`.
+type Walk { frame: Frame, simplex: Simplex, last_extents: List<F64>, patience: Size }
 
 pub fn Descent.new(ledger: Ledger, start: Size, tolerance: F64, allowance: Size) -> Descent {
   require ledger.outcomes.value(start) is not none
@@ -183,7 +188,7 @@ fn Descent.learn(edit self, ledger: Ledger, id: Size) {
   }
 
   if @walk.patience > 0 {
-    @walk.tell(ledger.outcomes.value(id) else F64.infinity(), is_better, @tolerance)
+    @walk.tell(ledger.outcomes.value(id) else F64.infinity(), is_better)
   } else if is_better {
     size = share_of_progress * @walk.frame.distance_to(ledger.point(id))
     @walk = Walk(ledger, id, size, @tolerance)
@@ -195,17 +200,24 @@ fn Walk.new(ledger: Ledger, origin: Size, size: F64, tolerance: F64) -> Walk {
 
   frame = Frame(ledger.division.tiling.range, ledger.point(origin), tolerance)
   steps = frame.first_steps(size)
+  last_extents = steps.map(step => {
+    // A single parameter has no valleys.
+    if steps.size == 1 { tolerance } else { min(tolerance, step.abs() / least_shrinkage) }
+  })
+
   Walk {
     frame,
     simplex: Simplex(ledger.value(origin), steps),
+    last_extents,
     patience: patience_per_axis * steps.size,
   }
 }
 
-fn Walk.tell(edit self, value: F64, is_lowest: Bool, tolerance: F64) {
+fn Walk.tell(edit self, value: F64, is_lowest: Bool) {
   @simplex.tell(value)
   @patience = if is_lowest { patience_per_axis * @simplex.trial.size } else { @patience - 1 }
-  if @simplex.is_within(tolerance) or has_come_around(@simplex.trial) { @patience = 0 }
+  has_closed_in = every at, extent in @simplex.extents() { extent <= @last_extents[at] }
+  if has_closed_in or has_come_around(@simplex.trial) { @patience = 0 }
 }
 
 // The claims above are written in these terms.

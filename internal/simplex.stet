@@ -37,11 +37,16 @@ pub fn Simplex.tell(edit self, value: F64) {
   }
 }
 
-// Whether every vertex is this close to the first, along every axis.
-pub fn Simplex.is_within(self, distance: F64) -> Bool {
-  @vertices.all(vertex => {
-    every axis, x in vertex.position { (x - @vertices[0].position[axis]).abs() <= distance }
-  })
+// Returns how far the other vertices get from the first, along each axis.
+pub fn Simplex.extents(self) -> List<F64> {
+  var extents = List.filled(@dimensions(), 0.0)
+  for vertex in @vertices {
+    for axis, x in vertex.position {
+      extents[axis] = max(extents[axis], (x - @vertices[0].position[axis]).abs())
+    }
+  }
+
+  extents
 }
 
 fn Simplex.dimensions(self) -> Size { @vertices.size - 1 }

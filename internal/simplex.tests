@@ -27,5 +27,6 @@ test "the simplex closes in on the bottom of a narrow bowl" {
     simplex.tell((trial[0] - 1.0).powi(2) + trial.sum(x => 1000.0 * (x - trial[0]).powi(2)))
   }
 
-  expect simplex.is_within(1e-9) and simplex.trial.all(x => (x - 1.0).abs() < 1e-8)
+  expect simplex.extents().all(extent => extent <= 1e-9)
+  expect simplex.trial.all(x => (x - 1.0).abs() < 1e-8)
 }
