@@ -1,10 +1,9 @@
 // One downhill search. A simplex proposes points until it has closed in, and then a check of the
 // points around the lowest decides. If one of them is better, a new simplex starts from there.
 
-import ./frame { Frame, has_come_around }
 import ./ledger { Ledger }
-import ./simplex { Simplex }
 import ./tiling { Tile }
+import ./walk { Walk }
 
 // The first simplex's size, as a fraction of the box that it starts in. A larger one leaves its dip
 // more often.
@@ -12,14 +11,6 @@ const share_of_box = 0.25
 
 // A later one's size, as a fraction of how far the one before it went.
 const share_of_progress = 0.1
-
-// A simplex is given up after this many answers in a row with no new lowest point. Otherwise it
-// could go around among reused answers forever, since those use no allowance.
-const patience_per_axis = 50
-
-// A simplex has to flatten against a narrow valley's walls before it can tell which way the floor
-// falls. So however small it begins, it hasn't closed in until it's this many times smaller.
-const least_shrinkage = 256.0
 
 pub type State = needs(List<F64>) | waits(Size) | settled | run_out
 
@@ -36,10 +27,6 @@ pub type Descent {
   claim @steps.size <= @allowance
   claim if @state is :needs(_) { @steps.size < @allowance }
   claim if @state is :run_out { @steps.size == @allowance }
-
-// One simplex's run, which is over when it has no patience left. That's at once if the simplex has
-// closed in to `last_extents`.
-type Walk { frame: Frame, simplex: Simplex, last_extents: List<F64>, patience: Size }
 
 pub fn Descent.new(ledger: Ledger, start: Size, tolerance: F64, allowance: Size) -> Descent {
   require ledger.outcomes.value(start) is not none
@@ -132,7 +119,7 @@ fn Descent.next_point(self, ledger: Ledger) -> List<F64>? {
     is_better_if_answered(ledger, point, @lowest)
   }
 
-  if @walk.patience > 0 { return @walk.frame.point_at(@walk.simplex.trial) }
+  if @walk.patience > 0 { return @walk.point() }
 
   for axis in 0..ledger.division.tiling.range.sides.size {
     invariant every done in 0..axis {
@@ -193,31 +180,6 @@ fn Descent.learn(edit self, ledger: Ledger, id: Size) {
     size = share_of_progress * @walk.frame.distance_to(ledger.point(id))
     @walk = Walk(ledger, id, size, @tolerance)
   }
-}
-
-fn Walk.new(ledger: Ledger, origin: Size, size: F64, tolerance: F64) -> Walk {
-  claim identical(result.frame.range, ledger.division.tiling.range)
-
-  frame = Frame(ledger.division.tiling.range, ledger.point(origin), tolerance)
-  steps = frame.first_steps(size)
-  last_extents = steps.map(step => {
-    // A single parameter has no valleys.
-    if steps.size == 1 { tolerance } else { min(tolerance, step.abs() / least_shrinkage) }
-  })
-
-  Walk {
-    frame,
-    simplex: Simplex(ledger.value(origin), steps),
-    last_extents,
-    patience: patience_per_axis * steps.size,
-  }
-}
-
-fn Walk.tell(edit self, value: F64, is_lowest: Bool) {
-  @simplex.tell(value)
-  @patience = if is_lowest { patience_per_axis * @simplex.trial.size } else { @patience - 1 }
-  has_closed_in = every at, extent in @simplex.extents() { extent <= @last_extents[at] }
-  if has_closed_in or has_come_around(@simplex.trial) { @patience = 0 }
 }
 
 // The claims above are written in these terms.
