@@ -64,4 +64,6 @@
 - A descent follows a smooth valley however many boxes came before it. With two or more free
   parameters its steps shrink 256-fold before it settles, even below the tolerance, so one that
   starts at the very bottom still takes about 40 requests in two parameters.
+- A parameter that comes within a tolerance of a bound is tried on it, and is then held while the
+  others go to the bottom: on the bound, unless that failed or was higher. Then all move once more.
 - Where a tolerance is too fine to change a parameter's float, a descent checks the next float.

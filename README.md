@@ -108,7 +108,9 @@ either kind is within `separation`.
 **A descent** is a downhill search by the Nelder-Mead method. Its points come through `ask` and
 `run`. After any that a limit held back, a batch has one point from each descent that needs one, and
 the boxes go on when none does. Descents and boxes reuse each other's answers for free, but descents
-never change which boxes are cut. A descent can land exactly on a bound. It ends in one of two ways:
+never change which boxes are cut. A minimum that's on a bound is reached exactly on it. If a
+parameter is better just off its bound, or the model fails there, the others still go to the bottom.
+A descent ends in one of two ways:
 - It has **settled** when the points one `tolerance` up and down from its lowest, in each free
   parameter and stopping at the bounds, have been answered and none is lower. The tolerance is a
   fraction of each range, above 0 and at most 1, and 1e-8 by default. That isn't a promise of a

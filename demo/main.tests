@@ -8,9 +8,9 @@ test "the demo recovers the spring's parameters" {
   expect stdout.out.utf8_lossy().lines() == [
     "following 4 dips",
     "from frequency 7.30, damping 0.12, error 0.012: settled after 471 requests",
-    "from frequency 5.11, damping 0.29, error 0.686: settled after 133 requests",
-    "from frequency 9.56, damping 0.29, error 0.704: settled after 138 requests",
-    "from frequency 3.33, damping 0.29, error 0.707: settled after 134 requests",
+    "from frequency 5.11, damping 0.29, error 0.686: settled after 103 requests",
+    "from frequency 9.56, damping 0.29, error 0.704: settled after 114 requests",
+    "from frequency 3.33, damping 0.29, error 0.707: settled after 122 requests",
     "best: frequency 7.30, damping 0.12, error 0.012",
     "also: frequency 5.18, damping 0.30, error 0.684",
     "also: frequency 9.34, damping 0.30, error 0.697",

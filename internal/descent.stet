@@ -36,7 +36,7 @@ pub fn Descent.new(ledger: Ledger, start: Size, tolerance: F64, allowance: Size)
     and result.allowance == allowance
 
   size = share_of_box * ledger.division.tiling.scale_at(ledger.point(start))
-  walk = Walk(ledger, start, size, tolerance)
+  walk = Walk(ledger, start, size, tolerance, may_hold: true)
   var descent = Descent { start, lowest: start, tolerance, allowance, state: :waits(start), walk }
   descent.advance(ledger)
   descent
@@ -88,7 +88,12 @@ fn Descent.advance(edit self, ledger: Ledger) {
 
   while @next_point(ledger) is some(point) {
     // Reused answers use no allowance, but they can't keep a descent going forever.
-    decreases (better_count(ledger, @lowest), @walk.patience)
+    decreases (
+      better_count(ledger, @lowest),
+      if @walk.is_holding { 1 } else { 0 },
+      @walk.untried_axes.size,
+      @walk.patience,
+    )
 
     id = ledger.find(point) else {
       @state = if @steps.size < @allowance { :needs(point) } else { :run_out }
@@ -165,7 +170,7 @@ fn Descent.learn(edit self, ledger: Ledger, id: Size) {
   claim if ledger.outcomes.is_better(id, old @lowest) {
     better_count(ledger, @lowest) < better_count(ledger, old @lowest)
   } else {
-    @lowest == old @lowest and (old @walk.patience == 0 or @walk.patience < old @walk.patience)
+    @lowest == old @lowest and (old @walk.patience == 0 or @walk.is_nearer_its_end(old @walk))
   }
 
   is_better = ledger.outcomes.is_better(id, @lowest)
@@ -175,10 +180,10 @@ fn Descent.learn(edit self, ledger: Ledger, id: Size) {
   }
 
   if @walk.patience > 0 {
-    @walk.tell(ledger.outcomes.value(id) else F64.infinity(), is_better)
+    @walk.tell(ledger, id, @lowest, is_better)
   } else if is_better {
     size = share_of_progress * @walk.frame.distance_to(ledger.point(id))
-    @walk = Walk(ledger, id, size, @tolerance)
+    @walk = Walk(ledger, id, size, @tolerance, may_hold: false)
   }
 }
 

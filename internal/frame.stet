@@ -9,20 +9,42 @@ import math { pi }
 import ./side { Side }
 import ./tiling { Tile }
 
-// Angles are measured from those of `origin`, so that a small move keeps all its digits.
-pub type Frame { pub readonly range: Tile, origin: List<F64>, tolerance: F64 }
+// Angles are measured from those of `origin`, so that a small move keeps all its digits. A position
+// has one for each of `axes`, and the other parameters stay as the origin has them.
+pub type Frame {
+  pub readonly range: Tile,
+  pub readonly origin: List<F64>,
+  pub readonly tolerance: F64,
+  pub readonly axes: List<Size>,
+}
   claim @range.has_all_edges() and @range.has(@origin)
 
 pub fn Frame.new(range: Tile, take origin: List<F64>, tolerance: F64) -> Frame {
   proved require range.has_all_edges(), range.has(origin)
 
-  Frame { range, origin, tolerance }
+  Frame { range, origin, tolerance, axes: range.free_axes() }
 }
 
-// Returns the turn that moves each free parameter inward by about this fraction of its range, but
-// by no less than a couple of tolerances, or of floats.
+pub fn Frame.hold(edit self, held: [Size]) { @axes.retain(axis => not held.has(axis)) }
+
+// Returns the axes along which a point is within a tolerance of a bound.
+pub fn Frame.axes_near_bounds(self, point: [F64]) -> List<Size> {
+  @axes.filter(axis => gap_to_bound(@range.sides[axis], point[axis]) <= @tolerance)
+}
+
+// Returns the origin, with one parameter moved onto its nearer bound.
+pub fn Frame.origin_on_bound(self, axis: Size) -> List<F64> {
+  claim @range.has(result)
+
+  var point = @origin
+  point[axis] = nearer_bound(@range.sides[axis], point[axis])
+  point
+}
+
+// Returns the turn that moves each parameter inward by about this fraction of its range, but by no
+// less than a couple of tolerances, or of floats.
 pub fn Frame.first_steps(self, fraction: F64) -> List<F64> {
-  @range.free_axes().map(axis => {
+  @axes.map(axis => {
     (side, x) = (@range.sides[axis], @origin[axis])
     (below, above) = (side.fraction_between(side.low, x), side.fraction_between(x, side.high))
     inward = if below <= above { 1.0 } else { -1.0 }
@@ -36,9 +58,13 @@ pub fn Frame.point_at(self, position: [F64]) -> List<F64> {
   claim @range.has(result)
 
   var point = @origin
-  for at, axis in @range.free_axes() {
+  for at, axis in @axes {
     side = @range.sides[axis]
-    point[axis] = snapped(side, turned(side, point[axis], position[at]), @tolerance)
+    x = turned(side, point[axis], position[at])
+
+    // An origin is only left this near a bound if it's better off it.
+    avoids_bound = 0.0 < gap_to_bound(side, point[axis]) <= @tolerance
+    point[axis] = if avoids_bound { x } else { snapped(side, x, @tolerance) }
   }
 
   point
@@ -68,9 +94,11 @@ fn turned(side: Side, x: F64, turn: F64) -> F64 {
 
 // Without this, a descent would get so near a bound that the value there could only tie.
 fn snapped(side: Side, x: F64, tolerance: F64) -> F64 {
-  for bound in [side.low, side.high] {
-    if side.fraction_between(x, bound).abs() < tolerance / 2.0 { return bound }
-  }
-
-  x
+  if gap_to_bound(side, x) < tolerance / 2.0 { nearer_bound(side, x) } else { x }
 }
+
+fn nearer_bound(side: Side, x: F64) -> F64 {
+  if side.fraction_between(side.low, x) <= 0.5 { side.low } else { side.high }
+}
+
+fn gap_to_bound(side: Side, x: F64) -> F64 { side.fraction_between(x, nearer_bound(side, x)).abs() }

@@ -1,4 +1,10 @@
 // One simplex's run downhill from a point.
+//
+// A parameter that's within a tolerance of a bound is as good as found, but a simplex that goes on
+// moving it gets stuck. It meets a failure, a cusp or the step onto the bound, and shrinks to suit.
+// So a walk that comes that near starts again with the parameter held, on the bound unless that's
+// worse. Once the others are at the bottom, one more walk moves them all, in case the valley leads
+// away from the bound.
 
 import ./frame { Frame, has_come_around }
 import ./ledger { Ledger }
@@ -13,26 +19,41 @@ const patience_per_axis = 50
 const least_shrinkage = 256.0
 
 // A walk is over when it has no patience left. That's at once if its simplex has closed in to
-// `last_extents`.
+// `last_extents`. Before the simplex begins, the origin is tried on each bound that it's near.
 pub type Walk {
+  origin: Size,
+  size: F64,
   pub readonly frame: Frame,
+  pub readonly is_holding: Bool,
+  pub readonly untried_axes: List<Size>,
   simplex: Simplex,
   last_extents: List<F64>,
   pub readonly patience: Size,
 }
 
-pub fn Walk.new(ledger: Ledger, origin: Size, size: F64, tolerance: F64) -> Walk {
+pub fn Walk.new(ledger: Ledger, origin: Size, size: F64, tolerance: F64, may_hold: Bool) -> Walk {
   claim identical(result.frame.range, ledger.division.tiling.range)
+  claim may_hold or not result.is_holding
 
-  frame = Frame(ledger.division.tiling.range, ledger.point(origin), tolerance)
+  var frame = Frame(ledger.division.tiling.range, ledger.point(origin), tolerance)
+  near = frame.axes_near_bounds(frame.origin)
+  is_holding = may_hold and 0 < near.size < frame.axes.size
+  if is_holding { frame.hold(near) }
+
   steps = frame.first_steps(size)
-  last_extents = steps.map(step => {
-    // A single parameter has no valleys.
-    if steps.size == 1 { tolerance } else { min(tolerance, step.abs() / least_shrinkage) }
+  last_extents = List.filled_by(steps.size, at => {
+    // A single parameter has no valleys, and beside a bound it takes a wide turn to move at all.
+    if steps.size == 1 { return tolerance }
+    shrunk = steps[at].abs() / least_shrinkage
+    if near.has(frame.axes[at]) { shrunk } else { min(shrunk, tolerance) }
   })
 
   Walk {
+    origin,
+    size,
     frame,
+    is_holding,
+    untried_axes: near,
     simplex: Simplex(ledger.value(origin), steps),
     last_extents,
     patience: patience_per_axis * steps.size,
@@ -43,12 +64,49 @@ pub fn Walk.new(ledger: Ledger, origin: Size, size: F64, tolerance: F64) -> Walk
 pub fn Walk.point(self) -> List<F64> {
   claim @frame.range.has(result)
 
+  if @untried_axes.last() is some(axis) { return @frame.origin_on_bound(axis) }
   @frame.point_at(@simplex.trial)
 }
 
-pub fn Walk.tell(edit self, value: F64, is_lowest: Bool) {
+// Takes the answer for that point, which may have become the descent's lowest.
+pub fn Walk.tell(edit self, ledger: Ledger, id: Size, lowest: Size, is_new_low: Bool) {
+  require @patience > 0
+  claim identical(@frame.range, old @frame.range)
+    or identical(@frame.range, ledger.division.tiling.range)
+  claim is_new_low or @is_nearer_its_end(old self)
+
+  value = ledger.outcomes.value(id) else F64.infinity()
+  if @untried_axes.pop() is not none {
+    // A tie goes to the bound, so that a minimum that's on it is reached exactly.
+    if value <= ledger.value(@origin) {
+      moved = Walk(ledger, id, @size, @frame.tolerance, @is_holding)
+      self = Walk { ..moved, untried_axes: @untried_axes }
+    }
+
+    return
+  }
+
   @simplex.tell(value)
-  @patience = if is_lowest { patience_per_axis * @simplex.trial.size } else { @patience - 1 }
-  has_closed_in = every at, extent in @simplex.extents() { extent <= @last_extents[at] }
+  @patience = if is_new_low { patience_per_axis * @simplex.trial.size } else { @patience - 1 }
+  extents = @simplex.extents()
+  has_closed_in = every at, extent in extents { extent <= @last_extents[at] }
   if has_closed_in or has_come_around(@simplex.trial) { @patience = 0 }
+
+  if is_new_low and @has_neared_a_bound(ledger.point(lowest)) {
+    size = extents.max() else panic("a simplex that moves has an axis")
+    self = Walk(ledger, lowest, size, @frame.tolerance, may_hold: true)
+  } else if @patience == 0 and @is_holding {
+    self = Walk(ledger, lowest, 0.0, @frame.tolerance, may_hold: false)
+  }
+}
+
+fn Walk.has_neared_a_bound(self, point: [F64]) -> Bool {
+  @frame.axes_near_bounds(point).any(axis => not @frame.axes_near_bounds(@frame.origin).has(axis))
+}
+
+// The claims above are written in these terms.
+
+pub spec fn Walk.is_nearer_its_end(self, earlier: Walk) -> Bool {
+  (@is_holding, @untried_axes.size, @patience)
+    < (earlier.is_holding, earlier.untried_axes.size, earlier.patience)
 }
