@@ -1,7 +1,8 @@
 // A point that a descent has left is a dip again once the boxes show that it is one.
 
 import boxsearch { Search, Tolerance }
-import ./functions { cube, finish, searched }
+import random
+import ./functions { cube, distance, finish, searched }
 
 fn follow_one(edit search: Search, tolerance: Tolerance, evaluate: fn([F64]) -> F64?) {
   expect search.follow(1, tolerance: tolerance) == 1
@@ -50,6 +51,51 @@ test "a start on a slope never comes back" {
     search.run(1, point => slope * point[0])
     for separation in [0.05, 0.0] {
       expect not search.dips(separation).any(dip => dip.point == [0.5])
+    }
+  }
+}
+
+// A bowl whose bottom is level within a radius of its center.
+data Well { center: List<F64>, radius: F64, depth: F64, steepness: F64 }
+
+fn ground(wells: [Well; 2], point: [F64]) -> F64 {
+  heights = wells.map(well => {
+    well.steepness * max(0.0, distance(point, well.center) - well.radius).powi(2) - well.depth
+  })
+
+  min(heights[0], heights[1])
+}
+
+test "each of two wells is listed in the end, however it's followed" {
+  var rng = random.new(u64(each(0..100)))
+  size = 1 + rng.below(2)
+
+  // A box's center and a bound are where a point can be the very bottom.
+  x = each(0.5, 0.0, 0.1 + 0.5 * rng.float())
+  gap = 0.2 + 0.15 * rng.float()
+  others = List.filled(size - 1, 0.5)
+  wells = [
+    Well { center: [x + gap] + others, radius: 0.0, depth: 0.5, steepness: 200.0 },
+    Well { center: [x] + others, radius: each(0.0, 0.05), depth: 0.0, steepness: 10.0 },
+  ]
+
+  var search = Search(cube(size, 0.0, 1.0))
+  for _ in 0..4 {
+    search.run(1 << rng.below(6), point => ground(wells, point))
+    tolerance = [1e-8, 1e-3, gap][rng.below(3)]
+    _ = search.follow(2, tolerance: tolerance, allowance: 2 << rng.below(8))
+    finish(edit search, point => ground(wells, point))
+  }
+
+  search.run(2000, point => ground(wells, point))
+  for separation in [0.02, 0.05] {
+    dips = search.dips(separation)
+    for well in wells {
+      expect dips.any(dip => distance(dip.point, well.center) <= well.radius + 0.01)
+    }
+
+    for dip in dips {
+      expect wells.any(well => distance(dip.point, well.center) <= well.radius + 0.01)
     }
   }
 }
