@@ -15,9 +15,10 @@
    few floats are left in it.
 6. If my limit on steepness is right, the function never goes below the lower bound. Right or
    wrong, the bound is never above the best value.
-7. A point isn't reported as a dip if a better point of either kind is close. Nor is it if the boxes
-   lead downhill from it, unless it's a descent's lowest point. Asking for more points doesn't
-   change the dips. Only answers do, and an answer that's reused counts as one.
+7. A point is never a dip if a better point of either kind is within the separation. Nor is it if the
+   boxes lead downhill from it, unless it's a descent's lowest point, or has come back in place of a
+   dip of the boxes. Asking for more points doesn't change the dips. Only answers do, and an answer
+   that's reused counts as one.
 8. The same bounds and values give the same points, if I follow the dips after the same requests. As
    long as each batch is answered before the next is asked for, neither the batches' limits nor the
    order of the answers changes them.
@@ -30,6 +31,7 @@
 12. Bounds, points, boxes, slopes and the limit on steepness are in my own units, never in logs.
 13. A program that marks no parameter as being on a log scale needs no change, and isn't affected.
 14. Asking with a limit of 0 returns nothing and changes nothing.
+15. No dip is lost for good because I followed it.
 
 ## Other rules
 - The method is Jones's revision of 2001, apart from ties, even where a narrow dip in an unlucky
@@ -56,7 +58,9 @@
   largest value so far, ignoring signs. An error of 1e-12 of the points themselves is still allowed.
 - The search never stops by itself while a box can be split. The caller sets the budget.
 - Points that a limit held back make a batch of their own.
-- A point that any descent has left is no dip, even if it's an earlier descent's lowest.
+- A point that any descent has left is no dip until it comes back, even if it's an earlier descent's
+  lowest. For coming back, a cut only counts once both of its new boxes have been answered.
+- In a narrow valley, a descent's step can come back in place of one of the boxes' false dips.
 - A descent has one request out at a time. If several need the same new point, it counts against the
   one that was started first. A descent that has run out stays so, whatever is answered later.
 - A descent's first steps are about a quarter of the box that its start is in, so on coarse boxes it

@@ -105,6 +105,16 @@ long narrow valley can show as several until it's well sampled, so follow them. 
 point then counts in place of its start, whatever the boxes around it show, unless a better point of
 either kind is within `separation`.
 
+**A point that a descent has left,** whether its start or a step on the way, is no dip at first. It
+comes back when the boxes show a dip there that would otherwise go unlisted, and are fine enough to
+tell it from every better point. That means:
+- A box that was cut after the descent ended has been answered, or no box is left to cut.
+- The boxes have a dip that isn't listed: at the point, within `separation` of it, or later on level
+  ground of the same value.
+- No better point is within `separation`, or within one length of the box that the point is in.
+
+So following a dip never loses it for good, though you may have to evaluate more to see it again.
+
 **A descent** is a downhill search by the Nelder-Mead method. Its points come through `ask` and
 `run`. After any that a limit held back, a batch has one point from each descent that needs one, and
 the boxes go on when none does. Descents and boxes reuse each other's answers for free, but descents
@@ -175,9 +185,11 @@ the claims are in boxsearch.stet and proved.stet.
 - `run` makes as many requests as its budget, unless no point is left, and answers each one.
 - The first dip is the best point. Each dip has the value that you gave for it, and no better point
   is within `separation`, whether a box or a descent asked for it.
-- A dip is either a descent's lowest point, or a point from which you can't get lower through
-  touching boxes with values, without first going up. It's never a start that its descent has left.
-  That every such point is listed is only tested, and so is how a box with no answer yet counts.
+- A dip is a descent's lowest point, or else it's at, close to or level with a center from which you
+  can't get lower through touching boxes with values, without first going up. A start that a descent
+  has left needs such a center, and isn't a dip until that descent has ended and a later box has been
+  answered, or none can be cut. The rest of the rule for coming back is only tested. So are that
+  every dip is listed, which boxes count as later, and how a box with no answer yet counts.
 - A descent makes no more requests than its allowance, and its lowest value is never above its
   start's. While it's going, there's a point to ask for or a request to answer, and it can't go on
   reusing answers forever.
@@ -211,6 +223,7 @@ ratio a `separation` is along a log parameter.
   needs one and no box's center, and that descents reach the bottom of valleys, bounds and edges.
 - That no dip after the first is left out or repeated, and that they're in order, against a plain
   version in up to five parameters. So is a separation that's wider than the largest float.
+- That a dip which a descent has left comes back, and that a start on a slope doesn't.
 - That `ask` only changes the dips by reusing an answer, and that a cone has one dip wherever the
   budget ends.
 - That `hypot` keeps that order, that the bound also holds in exact arithmetic, and that it closes

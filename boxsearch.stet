@@ -340,7 +340,8 @@ pub fn Search.best(self) -> Sample? {
 
 // Returns the lowest point found in each distinct dip, from the best point upward. A point only
 // counts if it's a descent's lowest or no box next to it is lower, and no better point is within
-// `separation` of it in every parameter. Poor dips' points are rough until they've been followed.
+// `separation` of it in every parameter. Poor dips' points are rough until they've been followed. A
+// point that a descent has left stays out until later boxes show that it's in a dip of its own.
 pub fn Search.dips(self, separation: Fraction = 0.05) -> List<Sample> {
   claim identical(result.first(), @best())
   claim every dip in result {

@@ -15,6 +15,7 @@ const share_of_progress = 0.1
 pub type State = needs(List<F64>) | waits(Size) | settled | run_out
 
 // The points are ids in the ledger. `steps` has those that this descent was the first to need.
+// `tile_count` is how many tiles there were when it last had an answer.
 pub type Descent {
   pub readonly start: Size,
   pub readonly lowest: Size,
@@ -22,6 +23,7 @@ pub type Descent {
   pub readonly allowance: Size,
   pub readonly steps: List<Size> = [],
   pub readonly state: State,
+  pub readonly tile_count: Size,
   walk: Walk,
 }
   claim @steps.size <= @allowance
@@ -37,7 +39,16 @@ pub fn Descent.new(ledger: Ledger, start: Size, tolerance: F64, allowance: Size)
 
   size = share_of_box * ledger.division.tiling.scale_at(ledger.point(start))
   walk = Walk(ledger, start, size, tolerance, may_hold: true)
-  var descent = Descent { start, lowest: start, tolerance, allowance, state: :waits(start), walk }
+  var descent = Descent {
+    start,
+    lowest: start,
+    tolerance,
+    allowance,
+    state: :waits(start),
+    tile_count: ledger.center_ids.size,
+    walk,
+  }
+
   descent.advance(ledger)
   descent
 }
@@ -173,6 +184,7 @@ fn Descent.learn(edit self, ledger: Ledger, id: Size) {
     @lowest == old @lowest and (old @walk.patience == 0 or @walk.is_nearer_its_end(old @walk))
   }
 
+  @tile_count = ledger.center_ids.size
   is_better = ledger.outcomes.is_better(id, @lowest)
   if is_better {
     proof fewer_are_better(ledger.outcomes.all.size, ledger, id, @lowest)

@@ -191,7 +191,7 @@ fn key_of(point: [F64]) -> List<u64> {
 }
 
 // Zero and minus zero are the same number.
-fn bits_of(x: F64) -> u64 {
+pub fn bits_of(x: F64) -> u64 {
   if x == 0.0 { 0 } else { x.bits() }
 }
 

@@ -44,7 +44,7 @@ pub fn has_better_nearby(ledger: Ledger, steps: StepsByTile, id: Size, separatio
   has_better_in(ledger, steps, id, region)
 }
 
-fn has_better_in(ledger: Ledger, steps: StepsByTile, id: Size, region: [(F64, F64)]) -> Bool {
+pub fn has_better_in(ledger: Ledger, steps: StepsByTile, id: Size, region: [(F64, F64)]) -> Bool {
   proved require ledger.has_every_center(), lists_all(ledger, steps)
   proved require region.size == ledger.division.tiling.range.sides.size
   claim result or every other in 0..ledger.entries.size { not is_rival(ledger, other, id, region) }
@@ -99,10 +99,15 @@ fn is_better_in(ledger: Ledger, other: Size, id: Size, region: [(F64, F64)]) -> 
 }
 
 // Returns the edges of the region that's within `separation` of a point.
-fn surroundings(point: [F64], range: Tile, separation: F64) -> List<(F64, F64)> {
+pub fn surroundings(point: [F64], range: Tile, separation: F64) -> List<(F64, F64)> {
+  region_around(point, range, List.filled(range.sides.size, separation))
+}
+
+// The same, with a fraction of its own for each parameter's range.
+pub fn region_around(point: [F64], range: Tile, fractions: [F64]) -> List<(F64, F64)> {
   List.filled_by(
     range.sides.size,
-    axis => stretch_around(point[axis], range.sides[axis], separation),
+    axis => stretch_around(point[axis], range.sides[axis], fractions[axis]),
   )
 }
 
@@ -119,7 +124,7 @@ fn stretch_around(center: F64, whole: Side, separation: F64) -> (F64, F64) {
   (center - high + low, center + high - low)
 }
 
-fn is_in(point: [F64], region: [(F64, F64)]) -> Bool {
+pub fn is_in(point: [F64], region: [(F64, F64)]) -> Bool {
   for axis, (low, high) in region {
     if not (low <= point[axis] <= high) { return false }
   }
@@ -144,7 +149,7 @@ pub spec fn is_best_nearby(ledger: Ledger, id: Size, separation: F64) -> Bool {
   }
 }
 
-spec fn lists_all(ledger: Ledger, steps: StepsByTile) -> Bool {
+pub spec fn lists_all(ledger: Ledger, steps: StepsByTile) -> Bool {
   every id in 0..ledger.entries.size { is_listed(ledger, steps, id) }
 }
 
@@ -170,7 +175,7 @@ spec fn is_rival(ledger: Ledger, other: Size, id: Size, region: [(F64, F64)]) ->
   ledger.outcomes.is_better(other, id) and lies_in(ledger.point_of(other), region)
 }
 
-spec fn lies_in(point: [F64], region: [(F64, F64)]) -> Bool {
+pub spec fn lies_in(point: [F64], region: [(F64, F64)]) -> Bool {
   point.size == region.size and every axis, x in point { region[axis].0 <= x <= region[axis].1 }
 }
 

@@ -238,6 +238,26 @@ pub fn Tiling.scale_at(self, point: [F64]) -> F64 {
   longest
 }
 
+// Returns the lengths of the sides of the tile that has a point of the range, as fractions of the
+// range's. A cut isn't counted, and nor is any after it, unless both of its new tiles are known.
+pub fn Tiling.lengths_at(self, point: [F64], is_known: fn(Size) -> Bool) -> List<F64> {
+  var lengths = List.filled(point.size, 1.0), id = 0, at = 0
+  while @histories[id].cuts.get(at) is some(cut)
+      and is_known(cut.lower_id)
+      and is_known(cut.lower_id + 1) {
+    lengths[cut.axis] /= 3.0
+    x = point[cut.axis]
+    if cut.low <= x < cut.high {
+      at += 1
+    } else {
+      id = cut.lower_id + if x < cut.low { 0 } else { 1 }
+      at = 0
+    }
+  }
+
+  lengths
+}
+
 // Returns the tiles that touch or overlap a region, apart from one. It has to meet the range.
 fn Tiling.all_touching(self, region: [(F64, F64)], skipped: Size?) -> List<Size> {
   claim every id, tile in @tiles {

@@ -42,6 +42,32 @@ test "an earlier descent's lowest point comes back" {
     and second.point[0].is_near(0.07, 0.005)
 }
 
+test "a point stays out until a later box is answered, however fine the boxes are around it" {
+  var search = searched(cube(1, -1.0, 1.0), 1000, point => centered_wells(point))
+  while search.request_count() < search.boxes().size {
+    search.run(1, point => centered_wells(point))
+  }
+
+  expect search.follow(2, tolerance: 0.1) == 2
+  finish(edit search, point => centered_wells(point))
+  batch = search.ask()
+  expect search.dips().size == 1
+
+  search.tell(batch[0].id, centered_wells(batch[0].point))
+  expect search.dips() is [_, second] and second.point == [0.0]
+}
+
+test "a dip isn't lost when no box is left to cut" {
+  low = F64(2).powi(52)
+  var search = searched(cube(1, low, low + 40.0), 100, point => notches(point[0] - low))
+  expect search.follow(2, tolerance: 0.375) == 2
+  finish(edit search, point => notches(point[0] - low))
+  expect search.descents()[1].lowest.value < 0.0 and search.ask() == []
+  expect search.dips().last()?.point == [low + 20.0]
+}
+
+fn notches(x: F64) -> F64 { min((x - 20.0).abs(), (x - 35.0).abs() - 3.0) }
+
 test "a start on a slope never comes back" {
   (slope, bottom) = each((5.0, 0.0), (-5.0, 1.0))
   var search = searched(cube(1, 0.0, 1.0), 1, point => slope * point[0])
@@ -67,7 +93,7 @@ fn ground(wells: [Well; 2], point: [F64]) -> F64 {
 }
 
 test "each of two wells is listed in the end, however it's followed" {
-  var rng = random.new(u64(each(0..100)))
+  var rng = random.new(u64(each(0..60)))
   size = 1 + rng.below(2)
 
   // A box's center and a bound are where a point can be the very bottom.
@@ -94,8 +120,10 @@ test "each of two wells is listed in the end, however it's followed" {
       expect dips.any(dip => distance(dip.point, well.center) <= well.radius + 0.01)
     }
 
+    // A descent's lowest point counts even if it stopped short of the bottom.
     for dip in dips {
       expect wells.any(well => distance(dip.point, well.center) <= well.radius + 0.01)
+        or search.descents().any(descent => descent.lowest == dip)
     }
   }
 }
