@@ -416,3 +416,15 @@ test "with descents, the dips are those that a plain search of all the points fi
     }
   }
 }
+
+fn ends_are_lowest(x: F64) -> F64 {
+  if x == 0.2 { 0.1 } else if x == 0.9 { 0.0 } else { 1.0 - (x - 0.55).abs() }
+}
+
+test "a better point that's exactly one separation away is close" {
+  var search = searched(cube(1, 0.2, 0.9), 30, point => ends_are_lowest(point[0]))
+  expect search.follow(2) == 2
+  finish(edit search, point => ends_are_lowest(point[0]))
+  expect search.dips(1.0).map(dip => dip.point) == [[0.9]]
+  expect search.dips(0.99).map(dip => dip.point) == [[0.9], [0.2]]
+}
