@@ -97,7 +97,8 @@ boxes in the top decades are wide in those units, so the lower bound is usually 
 
 **Dips** are judged from the points so far. A point counts if no box that touches its own is lower,
 and no better point is within `separation` of it in every parameter. That's a fraction of each
-range, 0.05 by default. Level ground is one dip at most, and none if it leads down anywhere. A box
+range, 0.05 by default. On the plain scale, a point that's exactly that far away is always within
+it, and one that's farther only by rounding may be. Level ground is one dip at most, and none if it leads down anywhere. A box
 with no answer yet counts as level with the one that it was cut from, so `ask` doesn't change the
 dips, unless a new box reuses a descent's answer. A failed box is a wall, so a point beside one can
 be a dip, and so can one beside a request that's overdue. Poor dips are only roughly located, and a
@@ -203,8 +204,8 @@ the claims are in boxsearch.stet and proved.stet.
   It isn't proved that the bound is close, or that a wrong limit is refused.
 
 Several of these rules depend on measurements, which the proofs take from the code. So these are
-only tested: which boxes are the largest or too small, where a point one tolerance away is, and what
-ratio a `separation` is along a log parameter.
+only tested: which boxes are the largest or too small, where a point one tolerance away is, what
+ratio a `separation` is along a log parameter, and that rounding never shortens it on a plain one.
 
 ## What's only tested
 - That calls return without a panic, even for extreme ranges and values. That a box's center is

@@ -4,6 +4,9 @@ import ./ledger { Ledger }
 import ./side { Side }
 import ./tiling { Tile, has_no_gap }
 
+// Lengthens a reach by more than rounding can have taken from it. A reach of 0 stays 0.
+const margin = 1.0 + 4.0 * F64.epsilon()
+
 // The ids of the descents' steps in each tile, so that a search of the tiling finds them too.
 pub type StepsByTile = Map<Size, List<Size>>
 
@@ -116,12 +119,23 @@ fn stretch_around(center: F64, whole: Side, separation: F64) -> (F64, F64) {
     return (whole.shifted_by_ratio(center, -separation), whole.shifted_by_ratio(center, separation))
   }
 
-  (low, high) = (separation * whole.low, separation * whole.high)
-  reach = high - low
-  if reach.is_finite() { return (center - reach, center + reach) }
+  width = whole.high - whole.low
+  half_reach = separation * (whole.high / 2.0 - whole.low / 2.0)
+  reach = if width.is_finite() { separation * width } else { 2.0 * half_reach }
+  if reach.is_finite() { return widened(center, reach) }
 
   // A reach that overflows may still end inside the range.
-  (center - high + low, center + high - low)
+  (low, high) = widened(center / 2.0, half_reach)
+  (2.0 * low, 2.0 * high)
+}
+
+// The sums need no margin of their own, since rounding never takes one past a float.
+fn widened(center: F64, reach: F64) -> (F64, F64) {
+  claim if center.is_finite() and reach.is_finite() and reach >= 0.0 {
+    result.0 <= center - reach and center + reach <= result.1
+  }
+
+  (center - margin * reach, center + margin * reach)
 }
 
 pub fn is_in(point: [F64], region: [(F64, F64)]) -> Bool {
@@ -196,8 +210,14 @@ spec fn is_close_along(whole: Side, x: F64, center: F64, separation: F64) -> Boo
       <= whole.shifted_by_ratio(center, separation)
   }
 
-  reach = separation * whole.high - separation * whole.low
-  reach.is_finite() and center - reach <= x <= center + reach
+  width = whole.high - whole.low
+  reach = if width.is_finite() {
+    separation * width
+  } else {
+    2.0 * (separation * (whole.high / 2.0 - whole.low / 2.0))
+  }
+
+  reach.is_finite() and reach >= 0.0 and center - reach <= x <= center + reach
 }
 
 proof fn is_in_a_tile(ledger: Ledger, steps: StepsByTile, id: Size, region: [(F64, F64)]) {
