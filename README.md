@@ -130,16 +130,17 @@ A descent ends in one of two ways:
 - It has **run out** when it needs a request beyond its `allowance`, which is 1,000 for each free
   parameter by default. Follow again to go on from there.
 
-A smooth valley can still be too narrow for a tolerance, and the descent then settles part of the way
-down with no warning. That starts to happen when the valley runs across the parameters and is some
-10,000 times longer than it's wide, at a tolerance of 1e-6 or coarser. To check a fit, follow it
-again at a tolerance that's 100 times finer, until it stops moving. It also helps to make the
-parameters less alike, as by counting years from the middle of your data, and to leave out any large
-constant from the value, since a slope that's lost in rounding is level ground.
+**A smooth valley can still be too narrow for a tolerance,** if it runs across the parameters. The
+descent then settles part of the way down, with no warning. In four parameters that starts when the
+valley is about 1,000 times longer than it's wide at a tolerance of 1e-4, 10,000 times at 1e-6, and
+100,000 times at the default. To check a fit, follow it again at a tolerance that's 1,000 times
+finer, and go on while it moves or runs out. It also helps to make the parameters less alike, as by
+counting years from the middle of your data, and to leave any large constant out of the value, since
+a slope that's lost in rounding is level ground.
 
 A dip counts toward `count` but gets no new descent if it's the lowest point of one that's still
 going, or that settled at this tolerance or a finer one. A smooth dip in two parameters takes about
-70 to 450 requests, and a fit of two decays, in four, about 1,500.
+40 to 550 requests, and a fit of two decays, in four, about 1,500.
 
 **The limit on steepness** is one number: the most that the value changes per unit of straight-line
 distance, in your parameters' own units. It has to hold across places where evaluations fail, too.
@@ -221,7 +222,8 @@ ratio a `separation` is along a log parameter, and that rounding never shortens 
 - That the points don't depend on the batches' limits or the order of the answers within a batch,
   with descents or without, and that descents don't change which boxes are cut.
 - Which dips get a descent, the default allowance, that a batch has a point from each descent that
-  needs one and no box's center, and that descents reach the bottom of valleys, bounds and edges.
+  needs one and no box's center, and that descents reach the bottom of valleys, bounds and edges,
+  after any budget and with a parameter on or beside its bound.
 - That no dip after the first is left out or repeated, and that they're in order, against a plain
   version in up to five parameters. So is a separation that's wider than the largest float.
 - That a dip which a descent has left comes back, and that a start on a slope doesn't.

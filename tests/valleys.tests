@@ -36,6 +36,14 @@ test "a straight line is fitted after any budget" {
 // A quadratic whose curvatures go from 1 to `narrowness`, along axes that are mirrored in a plane.
 data Valley { bottom: List<F64>, normal: List<F64>, narrowness: F64 }
 
+fn Valley.new(edit rng: random.Rng, size: Size, narrowness: F64) -> Valley {
+  Valley {
+    bottom: List.filled_by(size, _ => 0.1 + 0.8 * rng.float()),
+    normal: List.filled_by(size, _ => rng.float() - 0.5),
+    narrowness,
+  }
+}
+
 fn Valley.at(self, point: [F64]) -> F64 {
   offsets = List.filled_by(point.size, axis => point[axis] - @bottom[axis])
   across = List.filled_by(point.size, axis => offsets[axis] * @normal[axis]).sum()
@@ -51,12 +59,8 @@ fn Valley.at(self, point: [F64]) -> F64 {
 test "a descent reaches the bottom of a tilted valley, whatever its width and the budget" {
   var rng = random.new(u64(each(0..60)))
   size = 2 + rng.below(2)
-  valley = Valley {
-    bottom: List.filled_by(size, _ => 0.1 + 0.8 * rng.float()),
-    normal: List.filled_by(size, _ => rng.float() - 0.5),
-    narrowness: F64(10).pow(2.0 + 4.0 * rng.float()),
-  }
-
+  narrowness = F64(10).pow(2.0 + 4.0 * rng.float())
+  valley = Valley(edit rng, size, narrowness)
   boxed = searched(cube(size, 0.0, 1.0), 20 << rng.below(10), point => valley.at(point))
   for tolerance in [1e-8, 1e-6, 1e-4] {
     var search = copy boxed
@@ -66,6 +70,24 @@ test "a descent reaches the bottom of a tilted valley, whatever its width and th
     expect descent.status == :settled
     expect distance(descent.lowest.point, valley.bottom) <= 10.0 * tolerance
   }
+}
+
+test "ever finer tolerances finish a valley that was too narrow" {
+  var rng = random.new(1), short_count = 0
+  for _ in 0..10 {
+    valley = Valley(edit rng, 4, 1e8)
+    var search = searched(cube(4, 0.0, 1.0), 300, point => valley.at(point))
+    for tolerance in [1e-4, 1e-7, 1e-10] {
+      expect search.follow(1, tolerance: tolerance, allowance: 50_000) == 1
+      finish(edit search, point => valley.at(point))
+    }
+
+    [first, _, last] = search.descents() else panic("there are three descents")
+    if distance(first.lowest.point, valley.bottom) > 0.01 { short_count += 1 }
+    expect distance(last.lowest.point, valley.bottom) <= 1e-8
+  }
+
+  expect short_count > 0
 }
 
 fn rastrigin(point: [F64]) -> F64 { point.sum(x => 10.0 + x * x - 10.0 * (tau * x).cos()) }
