@@ -1,9 +1,7 @@
 # Notes
 
 ## Open questions about the spec
-- Should `Bounds` itself take the scale, and `InvalidBounds` say why? Either new field would stop a
-  program from compiling if it has a pattern such as `Bounds { low, high }`, and old programs must
-  run unchanged. So for now a log scale has its own constructor, and its own refusal.
+None.
 
 ## Rules that must always hold
 1. The boxes cover my whole range and nothing else, and no two of them overlap.
@@ -34,6 +32,7 @@
 15. No dip is lost for good because I followed it.
 
 ## Other rules
+- `Bounds` takes no scale. `Search.with_scales` stays the way to give one, with its own refusal.
 - The method is Jones's revision of 2001, apart from ties, even where a narrow dip in an unlucky
   place makes it slow.
 - Of two points with the same value, the one that was requested first is the better.
@@ -50,10 +49,10 @@
 - The search takes turns between polishing the best dip and exploring, in place of the method's
   fixed epsilon, so the best value's last digits improve in bursts.
 - A limit on steepness is only checked between each point of either kind and the best one, and
-  between a box's center and that of the box it was cut from. An excess of about 1e-12 of the two
-  values, or of the bounds of the parameters in which the two points differ, is put down to
-  rounding. So a function that loses digits by adding a large parameter to a small one can get a
-  fair limit refused. Two points aren't compared if the distance between them overflows a float.
+  between a box's center and that of the box it was cut from. A parameter in which two points agree
+  gets no allowance for rounding, so a function that loses digits by adding a large parameter to a
+  small one can get a fair limit refused. Two points aren't compared if the distance between them
+  overflows a float.
 - A log parameter's upper bound can dwarf the two points, so it excuses no more than 1e-12 of the
   largest value so far, ignoring signs. An error of 1e-12 of the points themselves is still allowed.
 - The search never stops by itself while a box can be split. The caller sets the budget.

@@ -148,6 +148,13 @@ The call fails with `TooSteep` if it notices values that disprove the limit, but
 go unnoticed. Only rounding is allowed for, and there's no setting for noise, so noisy values can
 get a fair limit refused. The bound tightens slowly, and stays loose if a wide region fails.
 
+**The allowance for rounding** between two points is 1e-12 of the larger value, plus what the limit
+allows over an extra distance. That's 1e-12 of the larger bound, ignoring signs, for each parameter
+in which the points differ, and can be less for a log parameter. So **a wrong limit can pass on a
+range that's narrow beside its bounds,** and give a bound that's above the minimum. On
+[1.8e12, 1.8e12 + 1] the extra distance is 1.8, which is more than the whole range, and a slope of 5
+passes a limit of 2. Search the offset from 1.8e12 instead, on [0, 1].
+
 **Ties.** The search follows Jones's revision of 2001, except where values tie exactly. If every cut
 across a parameter has left the value just as it was, the search focuses on one cross-section, where
 that parameter is held still. Each round then chooses once among the boxes on that cross-section,

@@ -132,6 +132,14 @@ test "rounding is allowed for in a large parameter in which two points differ" {
   expect search.lower_bound(0.099) fails TooSteep { .. }
 }
 
+test "a wrong limit passes on a range that's narrow beside its bounds, but not on its offsets" {
+  far = searched(cube(1, 1.8e12, 1.8e12 + 1.0), 5, point => 5.0 * (point[0] - 1.8e12))
+  expect far.lower_bound(2.0) is some(bound) and bound > 0.0
+  expect searched(cube(1, 0.0, 1.0), 5, point => 5.0 * point[0]).lower_bound(2.0) fails TooSteep {
+    ..,
+  }
+}
+
 test "a slope along a log parameter is in its own units" {
   var search = log_search(1.0, 1e6)
   search.run(3, point => 5.0 * point[0])
