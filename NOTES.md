@@ -13,10 +13,10 @@ None.
    few floats are left in it.
 6. If my limit on steepness is right, the function never goes below the lower bound. Right or
    wrong, the bound is never above the best value.
-7. A point is never a dip if a better point of either kind is within the separation. Nor is it if the
-   boxes lead downhill from it, unless it's a descent's lowest point, or has come back in place of a
-   dip of the boxes. Asking for more points doesn't change the dips. Only answers do, and an answer
-   that's reused counts as one.
+7. A point is never a dip if a better point of either kind is within the separation. Nor is it if
+   the boxes lead downhill from it, unless it's a descent's lowest point, or has come back in place
+   of a dip of the boxes. Asking for more points doesn't change the dips. Only answers do, and an
+   answer that's reused counts as one.
 8. The same bounds and values give the same points, if I follow the dips after the same requests. As
    long as each batch is answered before the next is asked for, neither the batches' limits nor the
    order of the answers changes them.

@@ -98,13 +98,13 @@ boxes in the top decades are wide in those units, so the lower bound is usually 
 **Dips** are judged from the points so far. A point counts if no box that touches its own is lower,
 and no better point is within `separation` of it in every parameter. That's a fraction of each
 range, 0.05 by default. On the plain scale, a point that's exactly that far away is always within
-it, and one that's farther only by rounding may be. Level ground is one dip at most, and none if it leads down anywhere. A box
-with no answer yet counts as level with the one that it was cut from, so `ask` doesn't change the
-dips, unless a new box reuses a descent's answer. A failed box is a wall, so a point beside one can
-be a dip, and so can one beside a request that's overdue. Poor dips are only roughly located, and a
-long narrow valley can show as several until it's well sampled, so follow them. A descent's lowest
-point then counts in place of its start, whatever the boxes around it show, unless a better point of
-either kind is within `separation`.
+it, and one that's farther only by rounding may be. Level ground is one dip at most, and none if it
+leads down anywhere. A box with no answer yet counts as level with the one that it was cut from, so
+`ask` doesn't change the dips, unless a new box reuses a descent's answer. A failed box is a wall,
+so a point beside one can be a dip, and so can one beside a request that's overdue. Poor dips are
+only roughly located, and a long narrow valley can show as several until it's well sampled, so
+follow them. A descent's lowest point then counts in place of its start, whatever the boxes around
+it show, unless a better point of either kind is within `separation`.
 
 **A point that a descent has left,** whether its start or a step on the way, is no dip at first. It
 comes back when the boxes show a dip there that would otherwise go unlisted, and are fine enough to
@@ -196,9 +196,9 @@ the claims are in boxsearch.stet and proved.stet.
   is within `separation`, whether a box or a descent asked for it.
 - A dip is a descent's lowest point, or else it's at, close to or level with a center from which you
   can't get lower through touching boxes with values, without first going up. A start that a descent
-  has left needs such a center, and isn't a dip until that descent has ended and a later box has been
-  answered, or none can be cut. The rest of the rule for coming back is only tested. So are that
-  every dip is listed, which boxes count as later, and how a box with no answer yet counts.
+  has left needs such a center, and isn't a dip until that descent has ended and a later box has
+  been answered, or none can be cut. The rest of the rule for coming back is only tested. So are
+  that every dip is listed, which boxes count as later, and how a box with no answer yet counts.
 - A descent makes no more requests than its allowance, and its lowest value is never above its
   start's. While it's going, there's a point to ask for or a request to answer, and it can't go on
   reusing answers forever.

@@ -31,6 +31,8 @@ pub type Walk {
   pub readonly patience: Size,
 }
 
+// `size` is the first steps' share of each range. Nothing is held if that would leave nothing to
+// move.
 pub fn Walk.new(ledger: Ledger, origin: Size, size: F64, tolerance: F64, may_hold: Bool) -> Walk {
   claim identical(result.frame.range, ledger.division.tiling.range)
   claim may_hold or not result.is_holding
