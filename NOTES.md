@@ -19,47 +19,44 @@ None.
    answer that's reused counts as one.
 8. The same bounds and values give the same points, if I follow the dips after the same requests. As
    long as each batch is answered before the next is asked for, neither the batches' limits nor the
-   order of the answers changes them.
-9. The size of a parameter in which two points agree never excuses the slope between them.
+   order of the answers changes them. A limit of 0 always returns nothing and changes nothing.
+9. The size of a parameter in which two points agree never excuses the slope between them. It gets
+   no allowance for rounding, even though a function that loses digits by adding a large parameter
+   to a small one can then get a fair limit refused.
 10. Every descent ends within its allowance once its requests are answered, whatever the answers,
     and never ends higher than it began. It's only called settled if the points one tolerance up and
     down from its lowest, in each free parameter, have all been answered, and none is lower.
 11. Descents don't steer the boxes. If I answer each batch before asking again, the same boxes are
     cut in the same order as without them.
 12. Bounds, points, boxes, slopes and the limit on steepness are in my own units, never in logs.
-13. A program that marks no parameter as being on a log scale needs no change, and isn't affected.
-14. Asking with a limit of 0 returns nothing and changes nothing.
-15. No dip is lost for good because I followed it.
+13. No dip is lost for good because I followed it.
 
 ## Other rules
-- `Bounds` takes no scale. `Search.with_scales` stays the way to give one, with its own refusal.
-- The method is Jones's revision of 2001, apart from ties, even where a narrow dip in an unlucky
-  place makes it slow.
+### Asking and answering
 - Of two points with the same value, the one that was requested first is the better.
-- A box's size is measured with each parameter's range scaled to 1. Along a log parameter, equal
-  ratios count as equal lengths, there and in every other fraction of a range.
+- The search never stops by itself while a box can be split. The caller sets the budget.
 - `ask` doesn't wait for the last batch's answers. It goes on splitting the boxes that have theirs,
   so asking again and again without answering crowds the new points around the old.
+- Points that a limit held back make a batch of their own.
+
+### Boxes
+- A box's size is measured with each parameter's range scaled to 1, and it's cut across its longest
+  side. Of equally long ones, that of a parameter that's held for having no effect comes last.
 - A failed box competes with the lowest value among the boxes that touched it in the first round
   after it was answered or last split, or in which the held parameters last changed. If there was
   none, it waits until it's among the largest.
 - Only a cut with a value on both sides shows whether a parameter has an effect. Whenever the list
   of those with none changes, they're held where the best point then has them.
-- A box is cut across its longest side. Of equally long ones, a held parameter's comes last.
 - The search takes turns between polishing the best dip and exploring, in place of the method's
   fixed epsilon, so the best value's last digits improve in bursts.
-- A limit on steepness is only checked between each point of either kind and the best one, and
-  between a box's center and that of the box it was cut from. A parameter in which two points agree
-  gets no allowance for rounding, so a function that loses digits by adding a large parameter to a
-  small one can get a fair limit refused. Two points aren't compared if the distance between them
-  overflows a float.
-- A log parameter's upper bound can dwarf the two points, so it excuses no more than 1e-12 of the
-  largest value so far, ignoring signs. An error of 1e-12 of the points themselves is still allowed.
-- The search never stops by itself while a box can be split. The caller sets the budget.
-- Points that a limit held back make a batch of their own.
-- A point that any descent has left is no dip until it comes back, even if it's an earlier descent's
-  lowest. For coming back, a cut only counts once both of its new boxes have been answered.
+
+### Dips
+- The rule for a point that a descent has left applies even if it's an earlier descent's lowest.
+- In the length of the box that such a point is in, a cut only counts once both of its new boxes
+  have been answered.
 - In a narrow valley, a descent's step can come back in place of one of the boxes' false dips.
+
+### Descents
 - A descent has one request out at a time. If several need the same new point, it counts against the
   one that was started first. A descent that has run out stays so, whatever is answered later.
 - A descent's first steps are about a quarter of the box that its start is in, so on coarse boxes it
@@ -70,3 +67,10 @@ None.
 - A parameter that comes within a tolerance of a bound is tried on it, and is then held while the
   others go to the bottom: on the bound, unless that failed or was higher. Then all move once more.
 - Where a tolerance is too fine to change a parameter's float, a descent checks the next float.
+
+### The limit on steepness
+- A limit is only checked between each point of either kind and the best one, and between a box's
+  center and that of the box it was cut from. Two points aren't compared if the distance between
+  them overflows a float.
+- A log parameter's upper bound can dwarf the two points, so it excuses no more than 1e-12 of the
+  largest value so far, ignoring signs. An error of 1e-12 of the points themselves is still allowed.
