@@ -57,6 +57,21 @@ test "a descent closes in on a minimum at the edge of where the function works" 
   expect search.best() is some(best) and (best.value - 1.01).abs() <= 1e-5
 }
 
+test "a descent among nothing but failures settles at its start" {
+  var search = searched(cube(1, 0.0, 1.0), 1, _ => 2.0), points = List<F64>()
+  expect search.follow(1, tolerance: 0.25) == 1
+  finish(edit search, point => {
+    points.push(point[0])
+    none
+  })
+
+  start = Sample { point: [0.5], value: 2.0 }
+  expect search.descents() is [descent] and descent.status == :settled and descent.lowest == start
+  expect points.has(0.25) and points.has(0.75)
+  expect search.dips() == [start]
+  expect search.lower_bound(1.0) is some(bound) and 1.5 - 1e-12 <= bound <= 1.5
+}
+
 test "boxes and a descent share their points where only whole numbers exist" {
   low = F64(2).powi(52)
   var search = Search(cube(1, low, low + 40.0)), points = List<F64>()

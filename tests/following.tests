@@ -1,6 +1,6 @@
 // Which dips get a descent, and how descents and boxes take turns.
 
-import boxsearch { Search }
+import boxsearch { Descent, Sample, Search }
 import ./functions {
   cube, finish, himmelblau, is_descending, rosenbrock, rosenbrock_bounds, run_for_points, searched,
 }
@@ -35,6 +35,19 @@ test "a descent runs out at its allowance, and can be followed again" {
   expect first.status == :run_out and first.request_count == 3 and search.request_count() == 4
   expect first.lowest.value == -3.0 and search.best() == first.lowest
   expect search.follow(1) == 1 and search.descents()[1].start == first.lowest
+}
+
+test "a descent with no allowance runs out at once, and leaves the dip and the boxes alone" {
+  var search = searched(cube(1, 0.0, 6.0), 3, point => point[0])
+  expect search.follow(1, allowance: 0) == 1
+  dip = Sample { point: [1.0], value: 1.0 }
+  expect search.descents()
+    == [Descent { start: dip, lowest: dip, request_count: 0, status: :run_out }]
+  expect search.dips() == [dip]
+
+  batch = search.ask()
+  expect batch.map(request => request.id) == [3, 4]
+  expect batch[0].point[0].is_near(1.0 / 3.0, 1e-15) and batch[1].point[0].is_near(5.0 / 3.0, 1e-15)
 }
 
 test "the allowance is 1,000 for each free parameter by default" {

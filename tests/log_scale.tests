@@ -36,6 +36,22 @@ test "a log parameter's bounds must be finite and in order too" {
   expect log_search(low, high) fails InvalidBounds { parameter: 0 }
 }
 
+test "the first parameter with bad bounds is the one that's named" {
+  bounds =
+    on_scale(:plain, cube(1, 0.0, 1.0) + cube(1, 2.0, 1.0)) + on_scale(:log, cube(1, 0.0, 1.0))
+  expect Search.with_scales(bounds) fails InvalidBounds { parameter: 1 }
+  _ = Search.with_scales(bounds) catch e {
+    expect "{e}" == "parameter 1 needs finite bounds, with the lower one first"
+  }
+}
+
+test "a log parameter that's wrong in two ways is refused for not being above zero" {
+  expect log_search(1.0, -1.0) fails NotAboveZero { parameter: 0 }
+  _ = log_search(1.0, -1.0) catch e {
+    expect "{e}" == "parameter 0 is on a log scale, so its bounds must be above zero"
+  }
+}
+
 // This wouldn't compile if Bounds had another field, or `Search` another kind of failure.
 test "a program that marks no parameter sees the same bounds and the same refusal" {
   reversed = Bounds { low: 2.0, high: 1.0 }
@@ -160,6 +176,16 @@ test "two dips that are decades apart are both found and followed" {
   expect search.descents().all(descent => descent.status is :settled)
   expect agree(search.dips().map(dip => dip.point[0]), [5.011872e-8, 7.943282e-4], 1e-5)
   expect search.dips(0.3) == search.dips() and search.dips(0.5) == search.dips()[..1]
+}
+
+test "two dips that are four decades of six apart are close at two thirds of the range" {
+  var search = log_search(1.0, 1e6)
+  for (x, answer) in [(1000.0, none), (10.0, some(2.0)), (100_000.0, some(1.0))] {
+    expect run_for_points(edit search, 1, _ => answer) == [[x]]
+  }
+
+  expect search.dips(0.66).map(dip => dip.point) == [[100_000.0], [10.0]]
+  expect search.dips(0.67).map(dip => dip.point) == [[100_000.0]]
 }
 
 test "the separation is the same ratio upward and downward, however wide the range" {

@@ -1,8 +1,8 @@
 // A point that a descent has left is a dip again once the boxes show that it is one.
 
-import boxsearch { Search, Tolerance }
+import boxsearch { Sample, Search, Tolerance }
 import random
-import ./functions { cube, distance, finish, searched }
+import ./functions { cube, distance, finish, on_scale, searched }
 
 fn follow_one(edit search: Search, tolerance: Tolerance, evaluate: fn([F64]) -> F64?) {
   expect search.follow(1, tolerance: tolerance) == 1
@@ -22,6 +22,21 @@ test "a box's center that a descent has left comes back" {
   search.run(1000, point => centered_wells(point))
   expect search.dips(separation).last()?.point == [0.0]
   expect search.dips(0.02) is [first, _] and first.point[0].is_near(0.2, 0.001)
+}
+
+fn wells_by_decade(point: [F64]) -> F64? { centered_wells([point[0].log10()]) }
+
+test "a center comes back on a log scale, beside a fixed parameter" {
+  var search =
+    Search.with_scales(on_scale(:log, cube(1, 0.1, 10.0)) + on_scale(:plain, cube(1, 7.0, 7.0)))
+  search.run(3, wells_by_decade)
+  follow_one(edit search, 1e-8, wells_by_decade)
+  expect search.dips(0.02) is [only] and only.point[0].is_near(1.585, 0.001)
+
+  search.run(1000, wells_by_decade)
+  expect search.dips(0.02) is [first, second]
+    and first.point[0].is_near(1.585, 0.001)
+    and second == Sample { point: [1.0, 7.0], value: 0.0 }
 }
 
 fn uneven_wells(point: [F64]) -> F64 {

@@ -25,6 +25,21 @@ test "an answer that isn't awaited is refused" {
   expect search.best()?.value == 5.0
 }
 
+fn refusal(edit search: Search, id: Size, value: F64) -> Text? {
+  search.tell(id, value) catch e { return "{e}" }
+  none
+}
+
+test "a failure is an answer too, and the search goes on after a refusal" {
+  var search = Search(cube(1, 0.0, 6.0))
+  expect refusal(edit search, 0, 1.0) == "point 0 was never requested"
+  expect search.ask() == [Request { id: 0, point: [3.0] }]
+  search.tell(0, none)
+  expect refusal(edit search, 0, 1.0) == "point 0 has already been answered"
+  expect search.best() is none and search.follow(1) == 0
+  expect search.ask() == [Request { id: 1, point: [1.0] }, Request { id: 2, point: [5.0] }]
+}
+
 test "it finds the published minimum of each standard function, whatever is added to it" {
   function = each(Standard.all)
   offset = each(0.0, 1e6, -function.lowest)
