@@ -27,20 +27,6 @@ pub fn Frame.new(range: Tile, take origin: List<F64>, tolerance: F64) -> Frame {
 
 pub fn Frame.hold(edit self, held: [Size]) { @axes.retain(axis => not held.has(axis)) }
 
-// Returns the axes along which a point is within a tolerance of a bound.
-pub fn Frame.axes_near_bounds(self, point: [F64]) -> List<Size> {
-  @axes.filter(axis => gap_to_bound(@range.sides[axis], point[axis]) <= @tolerance)
-}
-
-// Returns the origin, with one parameter moved onto its nearer bound.
-pub fn Frame.origin_on_bound(self, axis: Size) -> List<F64> {
-  claim @range.has(result)
-
-  var point = @origin
-  point[axis] = nearer_bound(@range.sides[axis], point[axis])
-  point
-}
-
 // Returns the turn that moves each parameter inward by about this fraction of its range, but by no
 // less than a couple of tolerances, or of floats.
 pub fn Frame.first_steps(self, fraction: F64) -> List<F64> {
@@ -59,12 +45,7 @@ pub fn Frame.point_at(self, position: [F64]) -> List<F64> {
 
   var point = @origin
   for at, axis in @axes {
-    side = @range.sides[axis]
-    x = turned(side, point[axis], position[at])
-
-    // An origin is only left this near a bound if it's better off it.
-    avoids_bound = 0.0 < gap_to_bound(side, point[axis]) <= @tolerance
-    point[axis] = if avoids_bound { x } else { snapped(side, x, @tolerance) }
+    point[axis] = turned(@range.sides[axis], point[axis], position[at])
   }
 
   point
@@ -91,14 +72,3 @@ fn turned(side: Side, x: F64, turn: F64) -> F64 {
   angle = below.sqrt().atan2(above.sqrt())
   side.shifted(x, turn.sin() * (2.0 * angle + turn).sin())
 }
-
-// Without this, a descent would get so near a bound that the value there could only tie.
-fn snapped(side: Side, x: F64, tolerance: F64) -> F64 {
-  if gap_to_bound(side, x) < tolerance / 2.0 { nearer_bound(side, x) } else { x }
-}
-
-fn nearer_bound(side: Side, x: F64) -> F64 {
-  if side.fraction_between(side.low, x) <= 0.5 { side.low } else { side.high }
-}
-
-fn gap_to_bound(side: Side, x: F64) -> F64 { side.fraction_between(x, nearer_bound(side, x)).abs() }

@@ -1,13 +1,11 @@
 // One simplex's run downhill from a point.
 //
-// A parameter that's within a tolerance of a bound is as good as found, but a simplex that goes on
-// moving it gets stuck. It meets a failure, a cusp or the step onto the bound, and shrinks to suit.
-// So a walk that comes that near starts again with the parameter held, on the bound unless that's
-// worse. Once the others are at the bottom, one more walk moves them all, in case the valley leads
-// away from the bound.
+// A walk may hold the parameters that are near a bound, as near_bounds.stet explains. Once the
+// others are at the bottom, one more walk moves them all, in case the valley leads away from it.
 
 import ./frame { Frame, has_come_around }
 import ./ledger { Ledger }
+import ./near_bounds { axes_to_hold, has_come_near, near_axes, origin_on_bound, snapped }
 import ./simplex { Simplex }
 
 // A simplex is given up after this many answers in a row with no new lowest point. Otherwise it
@@ -31,15 +29,14 @@ pub type Walk {
   pub readonly patience: Size,
 }
 
-// `size` is the first steps' share of each range. Nothing is held if that would leave nothing to
-// move.
+// `size` is the first steps' share of each range.
 pub fn Walk.new(ledger: Ledger, origin: Size, size: F64, tolerance: F64, may_hold: Bool) -> Walk {
   claim identical(result.frame.range, ledger.division.tiling.range)
   claim may_hold or not result.is_holding
 
   var frame = Frame(ledger.division.tiling.range, ledger.point(origin), tolerance)
-  near = frame.axes_near_bounds(frame.origin)
-  is_holding = may_hold and 0 < near.size < frame.axes.size
+  near = near_axes(frame, frame.origin)
+  is_holding = may_hold and not axes_to_hold(frame).is_empty()
   if is_holding { frame.hold(near) }
 
   steps = frame.first_steps(size)
@@ -66,8 +63,8 @@ pub fn Walk.new(ledger: Ledger, origin: Size, size: F64, tolerance: F64, may_hol
 pub fn Walk.point(self) -> List<F64> {
   claim @frame.range.has(result)
 
-  if @untried_axes.last() is some(axis) { return @frame.origin_on_bound(axis) }
-  @frame.point_at(@simplex.trial)
+  if @untried_axes.last() is some(axis) { return origin_on_bound(@frame, axis) }
+  snapped(@frame, @frame.point_at(@simplex.trial))
 }
 
 // Takes the answer for that point, which may have become the descent's lowest.
@@ -94,16 +91,12 @@ pub fn Walk.tell(edit self, ledger: Ledger, id: Size, lowest: Size, is_new_low: 
   has_closed_in = every at, extent in extents { extent <= @last_extents[at] }
   if has_closed_in or has_come_around(@simplex.trial) { @patience = 0 }
 
-  if is_new_low and @has_neared_a_bound(ledger.point(lowest)) {
+  if is_new_low and has_come_near(@frame, ledger.point(lowest)) {
     size = extents.max() else panic("a simplex that moves has an axis")
     self = Walk(ledger, lowest, size, @frame.tolerance, may_hold: true)
   } else if @patience == 0 and @is_holding {
     self = Walk(ledger, lowest, 0.0, @frame.tolerance, may_hold: false)
   }
-}
-
-fn Walk.has_neared_a_bound(self, point: [F64]) -> Bool {
-  @frame.axes_near_bounds(point).any(axis => not @frame.axes_near_bounds(@frame.origin).has(axis))
 }
 
 // The claims above are written in these terms.
