@@ -1,11 +1,11 @@
-// One downhill search. A simplex proposes points until it has closed in, and then a check of the
-// points around the lowest decides. If one of them is better, a new simplex starts from there.
+// One downhill search. A walk proposes points until it's over, and then a check of the points
+// around the lowest decides. If one of them is better, a new walk starts from there.
 
 import ./ledger { Ledger }
 import ./tiling { Tile }
 import ./walk { Walk }
 
-// The first simplex's size, as a fraction of the box that it starts in. A larger one leaves its dip
+// The first walk's size, as a fraction of the box that it starts in. A larger one leaves its dip
 // more often.
 const share_of_box = 0.25
 
@@ -38,7 +38,7 @@ pub fn Descent.new(ledger: Ledger, start: Size, tolerance: F64, allowance: Size)
     and result.allowance == allowance
 
   size = share_of_box * ledger.division.tiling.scale_at(ledger.point(start))
-  walk = Walk(ledger, start, size, tolerance, may_hold: true)
+  walk = Walk(ledger, start, size, tolerance, :hold_first)
   var descent = Descent {
     start,
     lowest: start,
@@ -99,12 +99,7 @@ fn Descent.advance(edit self, ledger: Ledger) {
 
   while @next_point(ledger) is some(point) {
     // Reused answers use no allowance, but they can't keep a descent going forever.
-    decreases (
-      better_count(ledger, @lowest),
-      if @walk.is_holding { 1 } else { 0 },
-      @walk.untried_axes.size,
-      @walk.patience,
-    )
+    decreases (better_count(ledger, @lowest), @walk.stages_left(), @walk.answers_left())
 
     id = ledger.find(point) else {
       @state = if @steps.size < @allowance { :needs(point) } else { :run_out }
@@ -131,11 +126,11 @@ fn Descent.next_point(self, ledger: Ledger) -> List<F64>? {
     @is_at_bottom(ledger)
   }
 
-  claim if @walk.patience == 0 and result is some(point) {
+  claim if @walk.is_over() and result is some(point) {
     is_better_if_answered(ledger, point, @lowest)
   }
 
-  if @walk.patience > 0 { return @walk.point() }
+  if @walk.point() is some(point) { return point }
 
   for axis in 0..ledger.division.tiling.range.sides.size {
     invariant every done in 0..axis {
@@ -181,7 +176,7 @@ fn Descent.learn(edit self, ledger: Ledger, id: Size) {
   claim if ledger.outcomes.is_better(id, old @lowest) {
     better_count(ledger, @lowest) < better_count(ledger, old @lowest)
   } else {
-    @lowest == old @lowest and (old @walk.patience == 0 or @walk.is_nearer_its_end(old @walk))
+    @lowest == old @lowest and ((old @walk).is_over() or @walk.is_nearer_its_end(old @walk))
   }
 
   @tile_count = ledger.center_ids.size
@@ -191,11 +186,11 @@ fn Descent.learn(edit self, ledger: Ledger, id: Size) {
     @lowest = id
   }
 
-  if @walk.patience > 0 {
+  if not @walk.is_over() {
     @walk.tell(ledger, id, @lowest, is_better)
   } else if is_better {
     size = share_of_progress * @walk.frame.distance_to(ledger.point(id))
-    @walk = Walk(ledger, id, size, @tolerance, may_hold: false)
+    @walk = Walk(ledger, id, size, @tolerance, :move_all)
   }
 }
 

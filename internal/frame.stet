@@ -9,6 +9,9 @@ import math { pi }
 import ./side { Side }
 import ./tiling { Tile }
 
+// Asks `first_steps` for the shortest steps that it will give.
+pub const least_size = 0.0
+
 // Angles are measured from those of `origin`, so that a small move keeps all its digits. A position
 // has one for each of `axes`, and the other parameters stay as the origin has them.
 pub type Frame {

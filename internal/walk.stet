@@ -1,107 +1,125 @@
-// One simplex's run downhill from a point.
-//
-// A walk may hold the parameters that are near a bound, as near_bounds.stet explains. Once the
-// others are at the bottom, one more walk moves them all, in case the valley leads away from it.
+// A walk downhill from a point, in stages. near_bounds.stet gives the reason for the first two.
 
-import ./frame { Frame, has_come_around }
+import ./frame { Frame, least_size }
 import ./ledger { Ledger }
 import ./near_bounds { axes_to_hold, has_come_near, near_axes, origin_on_bound, snapped }
-import ./simplex { Simplex }
+import ./simplex_run { SimplexRun }
 
-// A simplex is given up after this many answers in a row with no new lowest point. Otherwise it
-// could go around among reused answers forever, since those use no allowance.
-const patience_per_axis = 50
+// A walk goes through these in order, and skips any that has nothing to do.
+type Stage =
+  | trying_bounds(Outset)   // The origin is tried on each bound that it's near.
+  | holding(SimplexRun)     // Those parameters are held, and a simplex moves the others.
+  | moving_all(SimplexRun)  // A simplex moves every free parameter.
+  | over
 
-// A simplex has to flatten against a narrow valley's walls before it can tell which way the floor
-// falls. So however small it begins, it hasn't closed in until it's this many times smaller.
-const least_shrinkage = 256.0
+// What a walk does once it has tried the bounds.
+pub type Plan = hold_first | move_all
 
-// A walk is over when it has no patience left. That's at once if its simplex has closed in to
-// `last_extents`. Before the simplex begins, the origin is tried on each bound that it's near.
-pub type Walk {
-  origin: Size,
-  size: F64,
-  pub readonly frame: Frame,
-  pub readonly is_holding: Bool,
-  pub readonly untried_axes: List<Size>,
-  simplex: Simplex,
-  last_extents: List<F64>,
-  pub readonly patience: Size,
-}
+// What a simplex will start from. `size` is its first steps' share of each range.
+type Outset { origin: Size, size: F64, plan: Plan, untried_axes: List<Size> }
 
-// `size` is the first steps' share of each range.
-pub fn Walk.new(ledger: Ledger, origin: Size, size: F64, tolerance: F64, may_hold: Bool) -> Walk {
+pub type Walk { pub readonly frame: Frame, stage: Stage }
+
+pub fn Walk.new(ledger: Ledger, origin: Size, size: F64, tolerance: F64, plan: Plan) -> Walk {
   claim identical(result.frame.range, ledger.division.tiling.range)
-  claim may_hold or not result.is_holding
+  claim if plan is :move_all { result.stages_left() <= 2 }
 
-  var frame = Frame(ledger.division.tiling.range, ledger.point(origin), tolerance)
-  near = near_axes(frame, frame.origin)
-  is_holding = may_hold and not axes_to_hold(frame).is_empty()
-  if is_holding { frame.hold(near) }
-
-  steps = frame.first_steps(size)
-  last_extents = List.filled_by(steps.size, at => {
-    // A single parameter has no valleys, and beside a bound it takes a wide turn to move at all.
-    if steps.size == 1 { return tolerance }
-    shrunk = steps[at].abs() / least_shrinkage
-    if near.has(frame.axes[at]) { shrunk } else { min(shrunk, tolerance) }
-  })
-
-  Walk {
-    origin,
-    size,
-    frame,
-    is_holding,
-    untried_axes: near,
-    simplex: Simplex(ledger.value(origin), steps),
-    last_extents,
-    patience: patience_per_axis * steps.size,
-  }
+  frame = Frame(ledger.division.tiling.range, ledger.point(origin), tolerance)
+  untried_axes = near_axes(frame, frame.origin)
+  set_out(ledger, frame, Outset { origin, size, plan, untried_axes })
 }
 
-// Returns the point whose value the walk needs next.
-pub fn Walk.point(self) -> List<F64> {
-  claim @frame.range.has(result)
+// Enters the first stage that has something to do.
+fn set_out(ledger: Ledger, take frame: Frame, take outset: Outset) -> Walk {
+  if frame.axes.is_empty() { return Walk { frame, stage: :over } }
+  if not outset.untried_axes.is_empty() { return Walk { frame, stage: :trying_bounds(outset) } }
 
-  if @untried_axes.last() is some(axis) { return origin_on_bound(@frame, axis) }
-  snapped(@frame, @frame.point_at(@simplex.trial))
+  held = if outset.plan is :hold_first { axes_to_hold(frame) } else { [] }
+  frame.hold(held)
+  run = SimplexRun(frame, ledger.value(outset.origin), outset.size)
+  Walk { frame, stage: if held.is_empty() { :moving_all(run) } else { :holding(run) } }
+}
+
+pub fn Walk.is_over(self) -> Bool { @stage is :over }
+
+// Returns the point whose value the walk needs next, or none if it's over.
+pub fn Walk.point(self) -> List<F64>? {
+  claim (result is none) == @is_over()
+  claim if result is some(point) { @frame.range.has(point) }
+
+  match @stage {
+    :trying_bounds(outset) => {
+      origin_on_bound(@frame, outset.untried_axes.last() else panic("a bound is left to try"))
+    }
+    :holding(run) | :moving_all(run) => snapped(@frame, @frame.point_at(run.simplex.trial))
+    :over => none
+  }
 }
 
 // Takes the answer for that point, which may have become the descent's lowest.
 pub fn Walk.tell(edit self, ledger: Ledger, id: Size, lowest: Size, is_new_low: Bool) {
-  require @patience > 0
   claim identical(@frame.range, old @frame.range)
     or identical(@frame.range, ledger.division.tiling.range)
   claim is_new_low or @is_nearer_its_end(old self)
 
-  value = ledger.outcomes.value(id) else F64.infinity()
-  if @untried_axes.pop() is not none {
-    // A tie goes to the bound, so that a minimum that's on it is reached exactly.
-    if value <= ledger.value(@origin) {
-      moved = Walk(ledger, id, @size, @frame.tolerance, @is_holding)
-      self = Walk { ..moved, untried_axes: @untried_axes }
+  match edit @stage {
+    :trying_bounds(outset) => self = after_bound(ledger, outset, id, @frame.tolerance)
+    :holding(run) | :moving_all(run) => {
+      run.tell(ledger.outcomes.value(id), is_new_low)
+      if is_new_low and has_come_near(@frame, ledger.point(lowest)) {
+        self = Walk(ledger, lowest, run.size(), @frame.tolerance, :hold_first)
+      } else if run.has_ended() {
+        @end_run(ledger, lowest)
+      }
     }
+    :over => panic("a walk that's over asks for no point")
+  }
+}
 
-    return
+// Goes on from the point on the bound that was just tried, unless it failed or was higher. A tie
+// goes to the bound, so that a minimum that's on it is reached exactly.
+fn after_bound(ledger: Ledger, take outset: Outset, tried: Size, tolerance: F64) -> Walk {
+  _ = outset.untried_axes.pop()
+  if ledger.outcomes.value(tried) is some(value) and value <= ledger.value(outset.origin) {
+    outset.origin = tried
   }
 
-  @simplex.tell(value)
-  @patience = if is_new_low { patience_per_axis * @simplex.trial.size } else { @patience - 1 }
-  extents = @simplex.extents()
-  has_closed_in = every at, extent in extents { extent <= @last_extents[at] }
-  if has_closed_in or has_come_around(@simplex.trial) { @patience = 0 }
+  frame = Frame(ledger.division.tiling.range, ledger.point(outset.origin), tolerance)
+  set_out(ledger, frame, outset)
+}
 
-  if is_new_low and has_come_near(@frame, ledger.point(lowest)) {
-    size = extents.max() else panic("a simplex that moves has an axis")
-    self = Walk(ledger, lowest, size, @frame.tolerance, may_hold: true)
-  } else if @patience == 0 and @is_holding {
-    self = Walk(ledger, lowest, 0.0, @frame.tolerance, may_hold: false)
+// The valley may lead away from a held parameter's bound, so they all get to move before the end.
+// The others are already at the bottom, so that simplex starts as small as it can.
+fn Walk.end_run(edit self, ledger: Ledger, lowest: Size) {
+  if @stage is :holding(_) {
+    self = Walk(ledger, lowest, least_size, @frame.tolerance, :move_all)
+  } else {
+    @stage = :over
   }
 }
 
 // The claims above are written in these terms.
 
 pub spec fn Walk.is_nearer_its_end(self, earlier: Walk) -> Bool {
-  (@is_holding, @untried_axes.size, @patience)
-    < (earlier.is_holding, earlier.untried_axes.size, earlier.patience)
+  (@stages_left(), @answers_left()) < (earlier.stages_left(), earlier.answers_left())
+}
+
+// The most stages that there can be from this one on, unless a new lowest point is found. The
+// bounds are tried again after holding.
+pub spec fn Walk.stages_left(self) -> Int {
+  match @stage {
+    :trying_bounds(outset) => if outset.plan is :hold_first { 4 } else { 2 }
+    :holding(_) => 3
+    :moving_all(_) => 1
+    :over => 0
+  }
+}
+
+// The same for the answers in this stage.
+pub spec fn Walk.answers_left(self) -> Int {
+  match @stage {
+    :trying_bounds(outset) => outset.untried_axes.size
+    :holding(run) | :moving_all(run) => run.patience
+    :over => 0
+  }
 }
