@@ -30,7 +30,30 @@ pub fn steps_by_tile(ledger: Ledger) -> StepsByTile {
   steps
 }
 
-pub fn has_better_nearby(ledger: Ledger, steps: StepsByTile, id: Size, separation: F64) -> Bool {
+// Keeps the points that have no better one within `separation`.
+pub fn unbeaten(ledger: Ledger, steps: StepsByTile, ids: Set<Size>, separation: F64) -> Set<Size> {
+  proved require ledger.has_every_center(), lists_all(ledger, steps)
+  proved require every id in ids { ledger.outcomes.value(id) is not none }
+  claim every id in result { ids.has(id) and is_best_nearby(ledger, id, separation) }
+  claim if ledger.outcomes.best_id is some(best) and ids.has(best) { result.has(best) }
+
+  var kept = Set<Size>()
+  for id in ids {
+    invariant if ledger.outcomes.best_id is some(best) and ids.has(best) {
+      kept.has(best) or _rest.has(best)
+    }
+
+    // A better point is usually very close, and looking there first avoids a crowded dip's others.
+    is_beaten =
+      [1e-6, 1e-4, 1e-2, 1.0].any(share => has_better_nearby(ledger, steps, id, share * separation))
+    prove is_beaten or is_best_nearby(ledger, id, separation)
+    if not is_beaten { kept.add(id) }
+  }
+
+  kept
+}
+
+fn has_better_nearby(ledger: Ledger, steps: StepsByTile, id: Size, separation: F64) -> Bool {
   proved require ledger.outcomes.value(id) is not none
   proved require ledger.has_every_center(), lists_all(ledger, steps)
   claim result or is_best_nearby(ledger, id, separation)
