@@ -2,7 +2,7 @@
 // return, on the ranges and values that are hardest on floats.
 
 import boxsearch { Bounds, Region, Search, Span }
-import ./functions { cube, searched }
+import ./helpers { cube, searched }
 
 fn overlap(a: Region, b: Region) -> Bool {
   for axis, span in a.spans {

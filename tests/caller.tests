@@ -2,7 +2,7 @@
 
 import boxsearch { Sample, ScaledBounds, Search }
 import random
-import ./functions { cube, on_scale }
+import ./helpers { cube, on_scale }
 
 pub data Caller {
   bounds: List<ScaledBounds>,

@@ -3,7 +3,7 @@
 import boxsearch { Bounds, Descent, Region, ScaledBounds, Search, Tolerance }
 import random
 import ./caller { Caller, Precision, Range, Terrain, is_curved }
-import ./functions { finish, is_descending }
+import ./helpers { Finite, finish, is_descending }
 
 type Step = ask(u8) | answer(u8) | rounds(u8) | follow(u8, Precision, u8)
 type Steps = List<Step> where it.size <= 20
@@ -168,8 +168,6 @@ test "descents don't steer the boxes" (terrain: Terrain, precision: Precision) {
     }
   }
 }
-
-type Finite = F64 where it.is_finite()
 
 test "a descent ends for any bounds, tolerance and values" (
   ends: [(Finite, Finite); 2],

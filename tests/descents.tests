@@ -1,7 +1,7 @@
 // Where descents end up, on valleys, bounds, failures and coarse floats.
 
 import boxsearch { Bounds, Sample, Search }
-import ./functions { cube, finish, searched }
+import ./helpers { cube, finish, searched }
 
 fn two_decays(parameters: [F64], time: F64) -> F64 {
   [a, b, c, d] = parameters else panic("the model has four parameters")

@@ -1,10 +1,8 @@
 import boxsearch { Bounds, Region, Sample, ScaledBounds, Search }
 import math { pi }
 import ./caller { Caller, Precision, Range, Terrain, fraction_of }
-import ./functions {
-  Standard, cube, distance, finish, himmelblau, on_scale, rosenbrock, rosenbrock_bounds, searched,
-  shekel5_wells,
-}
+import ./functions { Standard, himmelblau, rosenbrock, rosenbrock_bounds, shekel5_wells }
+import ./helpers { cube, distance, finish, on_scale, searched }
 
 test "Branin's three equal dips are each reported once" {
   dips =

@@ -1,5 +1,6 @@
 import boxsearch { Bounds, Search }
-import ./functions { Standard, cube, distance, searched }
+import ./functions { Standard }
+import ./helpers { cube, distance, searched }
 
 const failures: List<F64?> = [none, F64.nan(), F64.infinity(), -F64.infinity()]
 

@@ -1,7 +1,8 @@
 // A parameter that's held fixed is just a constant, so the search should go as it would without it.
 
 import boxsearch { Search }
-import ./functions { Standard, cube, searched }
+import ./functions { Standard }
+import ./helpers { cube, searched }
 
 fn without_constants(point: [F64], first_free: Size) -> List<F64> {
   copy point[first_free..first_free + 2]

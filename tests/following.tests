@@ -1,9 +1,8 @@
 // Which dips get a descent, and how descents and boxes take turns.
 
 import boxsearch { Descent, Sample, Search }
-import ./functions {
-  cube, finish, himmelblau, is_descending, rosenbrock, rosenbrock_bounds, run_for_points, searched,
-}
+import ./functions { himmelblau, rosenbrock, rosenbrock_bounds }
+import ./helpers { cube, finish, is_descending, run_for_points, searched }
 
 fn four_dips() -> Search {
   var search = Search(cube(2, -5.0, 5.0))

@@ -2,7 +2,8 @@
 
 import boxsearch { Bounds, Search }
 import random
-import ./functions { Standard, cube }
+import ./functions { Standard }
+import ./helpers { cube }
 
 // Whether a search gets within 0.01% of the minimum within a budget.
 fn finds(lowest: F64, bounds: [Bounds], evaluate: fn([F64]) -> F64?, budget: Size = 5000) -> Bool {

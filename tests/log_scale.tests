@@ -1,9 +1,8 @@
 // Along a log parameter, equal ratios count as equal lengths, and points stay in their own units.
 
 import boxsearch { Bounds, InvalidBounds, NotAboveZero, Scale, ScaledBounds, Search }
-import ./functions {
-  cube, finish, log_search, on_scale, rosenbrock, rosenbrock_bounds, run_for_points,
-}
+import ./functions { rosenbrock, rosenbrock_bounds }
+import ./helpers { cube, finish, log_search, on_scale, run_for_points }
 
 fn agree(found: [F64], expected: [F64], relative_error: F64 = 1e-9) -> Bool {
   found.size == expected.size

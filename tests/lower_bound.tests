@@ -1,7 +1,7 @@
 import big { Integer }
 import boxsearch { Bounds, Sample, Search, TooSteep }
 import random
-import ./functions { cube, distance, finish, log_search, searched }
+import ./helpers { Finite, cube, distance, finish, log_search, searched }
 
 test "one box's bound is its value less the drop to a corner" {
   search = searched([Bounds { low: 0.0, high: 6.0 }, Bounds { low: 10.0, high: 18.0 }], 1, _ => 1.0)
@@ -108,8 +108,6 @@ test "a large free parameter doesn't hide a limit that's too low" {
   expect search.lower_bound(each(0.01, 4.0)) fails TooSteep { .. }
   expect search.lower_bound(5.0) is some(bound) and bound <= 1.0
 }
-
-type Finite = F64 where it.is_finite()
 
 test "a parameter in which two points agree never excuses their slope" (
   ends: [(Finite, Finite); 2],

@@ -3,7 +3,8 @@
 import boxsearch { Descent, ScaledBounds, Search, Tolerance }
 import random
 import ./caller { fraction_of }
-import ./functions { finish, on_scale, rosenbrock, rosenbrock_bounds }
+import ./functions { rosenbrock, rosenbrock_bounds }
+import ./helpers { finish, on_scale }
 
 const unit = ScaledBounds { low: 0.0, high: 1.0 }
 

@@ -2,7 +2,7 @@
 
 import boxsearch { Sample, Search, Tolerance }
 import random
-import ./functions { cube, distance, finish, on_scale, searched }
+import ./helpers { cube, distance, finish, on_scale, searched }
 
 fn follow_one(edit search: Search, tolerance: Tolerance, evaluate: fn([F64]) -> F64?) {
   expect search.follow(1, tolerance: tolerance) == 1

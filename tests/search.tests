@@ -1,5 +1,6 @@
 import boxsearch { Bounds, InvalidBounds, Request, Sample, Search }
-import ./functions { Standard, cube, searched }
+import ./functions { Standard }
+import ./helpers { cube, searched }
 
 test "the first batches are the center, then the thirds beside it, then the best third's" {
   var search = Search(cube(2, 0.0, 6.0))

@@ -2,7 +2,7 @@
 
 import boxsearch { Search }
 import random
-import ./functions { cube, distance, searched }
+import ./helpers { cube, distance, searched }
 
 fn fingerprint(search: Search) -> u64 {
   var hash = u64(0)

@@ -3,7 +3,7 @@
 import boxsearch { Bounds }
 import math { tau }
 import random
-import ./functions { cube, distance, finish, searched }
+import ./helpers { cube, distance, finish, searched }
 
 fn line_error(point: [F64]) -> F64 {
   var total = 0.0
