@@ -2,7 +2,7 @@
 // return, on the ranges and values that are hardest on floats.
 
 import boxsearch { Bounds, Region, Search, Span }
-import ./helpers { cube, searched }
+import ./helpers { cube, run_for_points, searched }
 
 fn overlap(a: Region, b: Region) -> Bool {
   for axis, span in a.spans {
@@ -37,24 +37,16 @@ test "a range of a few floats runs out of points instead of repeating them" {
   low = each(1.0, -1e300, -5e-323, F64.max_value() / 2.0)
   bounds = cube(each(1, 2), low, F64.from_ordered_bits(low.ordered_bits() + 20))
   answer = each(some(1.0), none)
-  var points = List<List<F64>>()
-  var search = searched(bounds, 1000, point => {
-    points.push(point)
-    answer
-  })
-
+  var search = Search(bounds)
+  points = run_for_points(edit search, 1000, _ => answer)
   expect 5.pow(bounds.size) <= points.size <= 21.pow(bounds.size) and search.ask() == []
   expect_rules(search, bounds, points)
 }
 
 test "the search goes on after its best box gets too small to split" {
-  var points = List<List<F64>>()
   bottom = each(0.5, 1.0)
-  search = searched(cube(1, 0.0, 1.0), 4000, point => {
-    points.push(point)
-    (point[0] - bottom).abs()
-  })
-
+  var search = Search(cube(1, 0.0, 1.0))
+  points = run_for_points(edit search, 4000, point => (point[0] - bottom).abs())
   expect points.size == 4000
   expect search.boxes().any(box => box.spans[0].high - box.spans[0].low < 1e-15)
   expect_rules(search, cube(1, 0.0, 1.0), points)

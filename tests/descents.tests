@@ -1,7 +1,7 @@
 // Where descents end up, on valleys, bounds, failures and coarse floats.
 
 import boxsearch { Bounds, Sample, Search }
-import ./helpers { cube, finish, searched }
+import ./helpers { cube, follow_one, searched }
 
 fn two_decays(parameters: [F64], time: F64) -> F64 {
   [a, b, c, d] = parameters else panic("the model has four parameters")
@@ -33,9 +33,7 @@ test "a descent lands exactly on a bound, beside a fixed parameter and an ignore
   bounds = cube(2, 0.0, 1.0) + cube(1, 7.0, 7.0) + cube(1, 0.0, 1.0)
   edge = each(0.0, 1.0)
   var search = searched(bounds, each(50, 1, 500), point => valley_to(edge, point))
-  expect search.follow(1) == 1
-  finish(edit search, point => valley_to(edge, point))
-  descent = search.descents()[0]
+  descent = follow_one(edit search, point => valley_to(edge, point))
   expect descent.status == :settled
   expect descent.lowest.point is [x, y, z, _] and x == edge and (y - 0.4).abs() <= 1e-5 and z == 7.0
 }
@@ -52,18 +50,16 @@ fn bowl_cut_short(point: [F64]) -> F64? {
 
 test "a descent closes in on a minimum at the edge of where the function works" {
   var search = searched(cube(2, 0.0, 1.0), 50, bowl_cut_short)
-  expect search.follow(1) == 1
-  finish(edit search, bowl_cut_short)
+  _ = follow_one(edit search, bowl_cut_short)
   expect search.best() is some(best) and (best.value - 1.01).abs() <= 1e-5
 }
 
 test "a descent among nothing but failures settles at its start" {
   var search = searched(cube(1, 0.0, 1.0), 1, _ => 2.0), points = List<F64>()
-  expect search.follow(1, tolerance: 0.25) == 1
-  finish(edit search, point => {
+  _ = follow_one(edit search, point => {
     points.push(point[0])
     none
-  })
+  }, tolerance: 0.25)
 
   start = Sample { point: [0.5], value: 2.0 }
   expect search.descents() is [descent] and descent.status == :settled and descent.lowest == start
@@ -95,11 +91,10 @@ test "a fixed parameter changes no descent" {
   var free = searched(cube(2, 0.0, 1.0), 50, bowl_cut_short)
   var fixed =
     searched(cube(1, 6e23, 6e23) + cube(2, 0.0, 1.0), 50, point => bowl_cut_short(point[1..]))
-  expect free.follow(1) == 1 and fixed.follow(1) == 1
-  finish(edit free, bowl_cut_short)
-  finish(edit fixed, point => bowl_cut_short(point[1..]))
+  expected = follow_one(edit free, bowl_cut_short)
+  descent = follow_one(edit fixed, point => bowl_cut_short(point[1..]))
   expect fixed.request_count() == free.request_count()
-  expect fixed.descents()[0].lowest.point[1..] == free.descents()[0].lowest.point
+  expect descent.lowest.point[1..] == expected.lowest.point
 }
 
 test "with no free parameter, a descent settles at once" {

@@ -2,7 +2,7 @@
 
 import boxsearch { Descent, Sample, Search }
 import ./functions { himmelblau, rosenbrock, rosenbrock_bounds }
-import ./helpers { cube, finish, is_descending, run_for_points, searched }
+import ./helpers { cube, finish, follow_one, is_descending, run_for_points, searched }
 
 fn four_dips() -> Search {
   var search = Search(cube(2, -5.0, 5.0))
@@ -78,8 +78,7 @@ test "a descent that retraces another's steps spends nothing on them" {
   var search = searched(cube(2, 0.0, 1.0), 1, _ => 0.0)
   answer = each(some(1.0), none)
   for allowance in [5, 0, 3] {
-    expect search.follow(1, allowance: allowance) == 1
-    finish(edit search, _ => answer)
+    _ = follow_one(edit search, _ => answer, allowance: allowance)
   }
 
   expect request_counts(search) == [5, 0, 3] and search.request_count() == 9

@@ -1,6 +1,6 @@
 // Helpers for setting up a search and driving it. This file has no tests of its own.
 
-import boxsearch { Bounds, Scale, ScaledBounds, Search }
+import boxsearch { Bounds, Descent, Scale, ScaledBounds, Search, Tolerance }
 
 pub type Finite = F64 where it.is_finite()
 
@@ -52,4 +52,22 @@ pub fn finish(edit search: Search, evaluate: fn([F64]) -> F64?) {
     expect not batch.is_empty()
     for request in batch { search.tell(request.id, evaluate(request.point)) }
   }
+}
+
+// Follows the best dip to the end, and returns its descent. A setting that's left out has the
+// package's own default.
+pub fn follow_one(
+  edit search: Search,
+  evaluate: fn([F64]) -> F64?,
+  tolerance: Tolerance? = none,
+  allowance: Size? = none,
+) -> Descent {
+  started = match tolerance {
+    some(given) => search.follow(1, tolerance: given, allowance: allowance)
+    none => search.follow(1, allowance: allowance)
+  }
+
+  expect started == 1
+  finish(edit search, evaluate)
+  search.descents().last() else panic("a descent has started")
 }

@@ -2,7 +2,7 @@
 
 import boxsearch { Bounds, InvalidBounds, NotAboveZero, Scale, ScaledBounds, Search }
 import ./functions { rosenbrock, rosenbrock_bounds }
-import ./helpers { cube, finish, log_search, on_scale, run_for_points }
+import ./helpers { cube, finish, follow_one, log_search, on_scale, run_for_points }
 
 fn agree(found: [F64], expected: [F64], relative_error: F64 = 1e-9) -> Bool {
   found.size == expected.size
@@ -132,8 +132,7 @@ test "a log scale fits a dose response that the plain scale misses" {
 
   var search = rough_fit(:log)
   expect search.best() is some(rough) and rough.value < 0.01
-  expect search.follow(1) == 1
-  finish(edit search, point => response_error(point))
+  _ = follow_one(edit search, point => response_error(point))
   expect search.request_count() <= 1500
   expect search.best() is some(best) and agree(best.point, true_dose_response, 1e-5)
 }
@@ -141,11 +140,10 @@ test "a log scale fits a dose response that the plain scale misses" {
 test "a tolerance of 0.1 is a factor of ten in a range of ten decades" {
   var search = log_search(1.0, 1e10), points = List<List<F64>>()
   search.run(1, _ => 1.0)
-  expect search.follow(1, tolerance: 0.1) == 1
-  finish(edit search, point => {
+  _ = follow_one(edit search, point => {
     points.push(point)
     1.0
-  })
+  }, tolerance: 0.1)
 
   expect search.descents() is [descent]
     and descent.status == :settled
@@ -158,9 +156,8 @@ test "a descent lands exactly on a log parameter's bound" {
   (sign, edge) = each((1.0, low), (-1.0, high))
   var search = log_search(low, high)
   search.run(each(1, 50), point => sign * point[0].ln())
-  expect search.follow(1) == 1
-  finish(edit search, point => sign * point[0].ln())
-  expect search.descents()[0].status == :settled and search.best()?.point == [edge]
+  descent = follow_one(edit search, point => sign * point[0].ln())
+  expect descent.status == :settled and search.best()?.point == [edge]
 }
 
 fn two_dips(point: [F64]) -> F64 {

@@ -1,7 +1,7 @@
 import big { Integer }
 import boxsearch { Bounds, Sample, Search, TooSteep }
 import random
-import ./helpers { Finite, cube, distance, finish, log_search, searched }
+import ./helpers { Finite, cube, distance, follow_one, log_search, searched }
 
 test "one box's bound is its value less the drop to a corner" {
   search = searched([Bounds { low: 0.0, high: 6.0 }, Bounds { low: 10.0, high: 18.0 }], 1, _ => 1.0)
@@ -63,8 +63,7 @@ test "a steep step is noticed far from the best point" {
 test "a descent's points can disprove a limit" {
   var search = searched(cube(1, 0.0, 1.0), 1, point => 5.0 * point[0])
   expect search.lower_bound(1.0) succeeds
-  expect search.follow(1) == 1
-  finish(edit search, point => 5.0 * point[0])
+  _ = follow_one(edit search, point => 5.0 * point[0])
   expect search.best() == Sample { point: [0.0], value: 0.0 }
   expect search.lower_bound(1.0) fails TooSteep { .. }
   expect search.lower_bound(5.0) is some(bound) and bound <= 0.0
@@ -81,8 +80,7 @@ test "a descent's point is compared with the best even if it's not the descent's
 
 test "the bound isn't above the best value, even if a wrong limit passes as rounding" {
   var search = searched(cube(1, 0.0, 1.0), 1, point => 1.0 + 1e-13 * point[0])
-  expect search.follow(1) == 1
-  finish(edit search, point => 1.0 + 1e-13 * point[0])
+  _ = follow_one(edit search, point => 1.0 + 1e-13 * point[0])
   expect search.best()?.value == 1.0
   expect search.lower_bound(each(0.0, 1e-14)) == 1.0
 }

@@ -1,30 +1,20 @@
 // A parameter that's on or beside a bound doesn't keep the others from the bottom.
 
-import boxsearch { Descent, ScaledBounds, Search, Tolerance }
+import boxsearch { ScaledBounds, Search, Tolerance }
 import random
 import ./caller { fraction_of }
 import ./functions { rosenbrock, rosenbrock_bounds }
-import ./helpers { finish, on_scale }
+import ./helpers { cube, follow_one, on_scale, searched }
 
 const unit = ScaledBounds { low: 0.0, high: 1.0 }
 
-fn descend(
-  bounds: [ScaledBounds],
-  budget: Size,
-  tolerance: Tolerance,
-  evaluate: fn([F64]) -> F64?,
-) -> Descent {
-  var search = Search.with_scales(bounds)
-  search.run(budget, evaluate)
-  expect search.follow(1, tolerance: tolerance) == 1
-  finish(edit search, evaluate)
-  search.descents()[0]
-}
+fn plus_valley(term: F64?, point: [F64]) -> F64? { (try term) + rosenbrock(point[1..]) }
 
 // Adds Rosenbrock's valley to a term in one more parameter, and expects a descent to settle.
 fn settled_value(range: ScaledBounds, tolerance: Tolerance, term: fn(F64) -> F64?) -> F64 {
-  bounds = [range] + on_scale(:plain, rosenbrock_bounds)
-  descent = descend(bounds, 500, tolerance, point => (try term(point[0])) + rosenbrock(point[1..]))
+  var search = Search.with_scales([range] + on_scale(:plain, rosenbrock_bounds))
+  search.run(500, point => plus_valley(term(point[0]), point))
+  descent = follow_one(edit search, point => plus_valley(term(point[0]), point), tolerance)
   expect descent.status == :settled
   descent.lowest.value
 }
@@ -55,6 +45,24 @@ fn Edge.at(self, gap: F64) -> F64? {
   }
 }
 
+// The first parameter meets its bound at an edge, and the others are in a bowl that it tilts.
+data Basin {
+  range: ScaledBounds,
+  bound: F64,
+  edge: Edge,
+  weight: F64,
+  tilt: F64,
+  bottom: List<F64>,
+  constant: F64,
+}
+
+fn Basin.at(self, point: [F64]) -> F64? {
+  gap = (fraction_of(point[0], @range) - fraction_of(@bound, @range)).abs()
+  var value = @constant + @weight * (try @edge.at(gap))
+  for at, x in @bottom { value += (point[at + 1] - x + @tilt * gap).powi(2) }
+  value
+}
+
 test "the other parameters go to the bottom, whatever one does at its bound" {
   var rng = random.new(u64(each(0..40)))
   tolerance = each(1e-8, 1e-6, 1e-4)
@@ -67,13 +75,10 @@ test "the other parameters go to the bottom, whatever one does at its bound" {
 
   // With a constant added, points that are very near the bound tie with it.
   constant = [0.0, 100.0][rng.below(2)]
-  bounds = [range] + bottom.map(_ => unit)
-  descent = descend(bounds, 1 << rng.below(13), tolerance, point => {
-    gap = (fraction_of(point[0], range) - fraction_of(bound, range)).abs()
-    var value = constant + weight * (try edge.at(gap))
-    for at, x in bottom { value += (point[at + 1] - x + tilt * gap).powi(2) }
-    value
-  })
+  basin = Basin { range, bound, edge, weight, tilt, bottom, constant }
+  var search = Search.with_scales([range] + bottom.map(_ => unit))
+  search.run(1 << rng.below(13), point => basin.at(point))
+  descent = follow_one(edit search, point => basin.at(point), tolerance)
 
   expect descent.status == :settled
   expect (descent.lowest.point[0] == bound) == (edge is :best_on_it(_))
@@ -82,21 +87,27 @@ test "the other parameters go to the bottom, whatever one does at its bound" {
   }
 }
 
+fn narrow_valley(slope: F64, point: [F64]) -> F64 {
+  (point[0] - 0.01).powi(2) + 1e6 * (point[1] - 0.6 + slope * point[0]).powi(2)
+}
+
 test "a descent follows a narrow valley to a bottom that's just short of a bound" {
   (slope, tolerance) = (each(0.01, 0.1, 1.0), each(1e-8, 1e-6, 1e-4))
-  descent = descend([unit, unit], each(10, 100, 1000, 10_000), tolerance, point => {
-    (point[0] - 0.01).powi(2) + 1e6 * (point[1] - 0.6 + slope * point[0]).powi(2)
-  })
-
+  var search =
+    searched(cube(2, 0.0, 1.0), each(10, 100, 1000, 10_000), point => narrow_valley(slope, point))
+  descent = follow_one(edit search, point => narrow_valley(slope, point), tolerance)
   expect descent.status == :settled and descent.lowest.point[0].is_near(0.01, 10.0 * tolerance)
+}
+
+fn ramp(bottom: F64, point: [F64]) -> F64 {
+  30.0 * point[0] + (point[1] - bottom + point[0]).powi(2)
 }
 
 test "a descent doesn't crawl along a bound that its minimum is on" {
   bottom = F64(each(1..20)) / 20.0
-  descent = descend([unit, unit], each(100, 200, 300, 400, 500), 1e-8, point => {
-    30.0 * point[0] + (point[1] - bottom + point[0]).powi(2)
-  })
-
+  var search =
+    searched(cube(2, 0.0, 1.0), each(100, 200, 300, 400, 500), point => ramp(bottom, point))
+  descent = follow_one(edit search, point => ramp(bottom, point))
   expect descent.status == :settled and descent.request_count <= 300
   expect descent.lowest.point is [x, y] and x == 0.0 and y.is_near(bottom, 1e-7)
 }

@@ -1,13 +1,8 @@
 // A point that a descent has left is a dip again once the boxes show that it is one.
 
-import boxsearch { Sample, Search, Tolerance }
+import boxsearch { Sample, Search }
 import random
-import ./helpers { cube, distance, finish, on_scale, searched }
-
-fn follow_one(edit search: Search, tolerance: Tolerance, evaluate: fn([F64]) -> F64?) {
-  expect search.follow(1, tolerance: tolerance) == 1
-  finish(edit search, evaluate)
-}
+import ./helpers { cube, distance, finish, follow_one, on_scale, searched }
 
 fn centered_wells(point: [F64]) -> F64 {
   min(50.0 * point[0].powi(2), 50.0 * (point[0] - 0.2).powi(2) - 0.5)
@@ -15,7 +10,7 @@ fn centered_wells(point: [F64]) -> F64 {
 
 test "a box's center that a descent has left comes back" {
   var search = searched(cube(1, -1.0, 1.0), 3, point => centered_wells(point))
-  follow_one(edit search, 1e-8, point => centered_wells(point))
+  _ = follow_one(edit search, point => centered_wells(point))
   separation = each(0.02, 0.0)
   expect not search.dips(separation).any(dip => dip.point == [0.0])
 
@@ -30,7 +25,7 @@ test "a center comes back on a log scale, beside a fixed parameter" {
   var search =
     Search.with_scales(on_scale(:log, cube(1, 0.1, 10.0)) + on_scale(:plain, cube(1, 7.0, 7.0)))
   search.run(3, wells_by_decade)
-  follow_one(edit search, 1e-8, wells_by_decade)
+  _ = follow_one(edit search, wells_by_decade)
   expect search.dips(0.02) is [only] and only.point[0].is_near(1.585, 0.001)
 
   search.run(1000, wells_by_decade)
@@ -46,7 +41,7 @@ fn uneven_wells(point: [F64]) -> F64 {
 test "an earlier descent's lowest point comes back" {
   var search = searched(cube(1, -1.0, 1.0), 3, point => uneven_wells(point))
   for tolerance in [1e-4, 1e-8] {
-    follow_one(edit search, tolerance, point => uneven_wells(point))
+    _ = follow_one(edit search, point => uneven_wells(point), tolerance)
   }
 
   expect not search.dips(0.02).has(search.descents()[0].lowest)
@@ -86,7 +81,7 @@ fn notches(x: F64) -> F64 { min((x - 20.0).abs(), (x - 35.0).abs() - 3.0) }
 test "a start on a slope never comes back" {
   (slope, bottom) = each((5.0, 0.0), (-5.0, 1.0))
   var search = searched(cube(1, 0.0, 1.0), 1, point => slope * point[0])
-  follow_one(edit search, 1e-8, point => slope * point[0])
+  _ = follow_one(edit search, point => slope * point[0])
   expect search.dips().map(dip => dip.point) == [[bottom]]
   for _ in 0..100 {
     search.run(1, point => slope * point[0])

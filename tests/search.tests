@@ -1,6 +1,6 @@
-import boxsearch { Bounds, InvalidBounds, Request, Sample, Search }
+import boxsearch { InvalidBounds, Request, Sample, Search }
 import ./functions { Standard }
-import ./helpers { cube, searched }
+import ./helpers { cube, run_for_points, searched }
 
 test "the first batches are the center, then the thirds beside it, then the best third's" {
   var search = Search(cube(2, 0.0, 6.0))
@@ -61,11 +61,8 @@ test "a narrow deep dip is found far from a wide shallow one" {
 }
 
 test "neither the size of the batches nor the order of the answers changes the points" {
-  var expected = List<List<F64>>()
-  _ = searched(Standard.camel.bounds(), 400, point => {
-    expected.push(point)
-    Standard.camel.at(point)
-  })
+  var one_by_one = Search(Standard.camel.bounds())
+  expected = run_for_points(edit one_by_one, 400, point => Standard.camel.at(point))
 
   limit = each(3, 1000)
   var search = Search(Standard.camel.bounds()), points = List<List<F64>>()

@@ -3,7 +3,7 @@
 import boxsearch { Bounds }
 import math { tau }
 import random
-import ./helpers { cube, distance, finish, searched }
+import ./helpers { cube, distance, finish, follow_one, searched }
 
 fn line_error(point: [F64]) -> F64 {
   var total = 0.0
@@ -26,9 +26,7 @@ test "a straight line is fitted after any budget" {
   )
   bounds = [Bounds { low: -1e5, high: 1e5 }, Bounds { low: -100.0, high: 100.0 }]
   var search = searched(bounds, budget, point => line_error(point))
-  expect search.follow(1, tolerance: tolerance) == 1
-  finish(edit search, point => line_error(point))
-  descent = search.descents()[0]
+  descent = follow_one(edit search, point => line_error(point), tolerance)
   expect descent.status == :settled and descent.request_count <= 1000
   expect descent.lowest.point[1].is_near(0.5, 0.001)
 }
@@ -64,9 +62,7 @@ test "a descent reaches the bottom of a tilted valley, whatever its width and th
   boxed = searched(cube(size, 0.0, 1.0), 20 << rng.below(10), point => valley.at(point))
   for tolerance in [1e-8, 1e-6, 1e-4] {
     var search = copy boxed
-    expect search.follow(1, tolerance: tolerance) == 1
-    finish(edit search, point => valley.at(point))
-    descent = search.descents()[0]
+    descent = follow_one(edit search, point => valley.at(point), tolerance)
     expect descent.status == :settled
     expect distance(descent.lowest.point, valley.bottom) <= 10.0 * tolerance
   }
@@ -78,8 +74,7 @@ test "ever finer tolerances finish a valley that was too narrow" {
     valley = Valley(edit rng, 4, 1e8)
     var search = searched(cube(4, 0.0, 1.0), 300, point => valley.at(point))
     for tolerance in [1e-4, 1e-7, 1e-10] {
-      expect search.follow(1, tolerance: tolerance, allowance: 50_000) == 1
-      finish(edit search, point => valley.at(point))
+      _ = follow_one(edit search, point => valley.at(point), tolerance, allowance: 50_000)
     }
 
     [first, _, last] = search.descents() else panic("there are three descents")
