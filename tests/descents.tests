@@ -1,6 +1,7 @@
 // Where descents end up, on valleys, bounds, failures and coarse floats.
 
 import boxsearch { Bounds, Sample, Search }
+import ./functions { bowl_cut_short }
 import ./helpers { cube, follow_one, searched }
 
 fn two_decays(parameters: [F64], time: F64) -> F64 {
@@ -43,11 +44,6 @@ fn valley_to(edge: F64, point: [F64]) -> F64 {
   (x + 1.0).powi(2) + 100.0 * (point[1] - x - 0.4).powi(2)
 }
 
-fn bowl_cut_short(point: [F64]) -> F64? {
-  if point[0] > 0.6 { return none }
-  1.0 + (point[0] - 0.7).powi(2) + (point[1] - 0.4).powi(2)
-}
-
 test "a descent closes in on a minimum at the edge of where the function works" {
   var search = searched(cube(2, 0.0, 1.0), 50, bowl_cut_short)
   _ = follow_one(edit search, bowl_cut_short)
@@ -85,20 +81,4 @@ test "boxes and a descent share their points where only whole numbers exist" {
   expect descent.status == :settled and descent.lowest == Sample { point: [low + 11.0], value: 0.0 }
   expect search.boxes().size == 13 and search.boxes().all(box => box.value is not none)
   expect search.boxes().count(box => box.center == [low + 11.0]) == 1
-}
-
-test "a fixed parameter changes no descent" {
-  var free = searched(cube(2, 0.0, 1.0), 50, bowl_cut_short)
-  var fixed =
-    searched(cube(1, 6e23, 6e23) + cube(2, 0.0, 1.0), 50, point => bowl_cut_short(point[1..]))
-  expected = follow_one(edit free, bowl_cut_short)
-  descent = follow_one(edit fixed, point => bowl_cut_short(point[1..]))
-  expect fixed.request_count() == free.request_count()
-  expect descent.lowest.point[1..] == expected.lowest.point
-}
-
-test "with no free parameter, a descent settles at once" {
-  var search = searched(cube(each(0, 2), 3.0, 3.0), 1, _ => 1.0)
-  expect search.follow(1) == 1 and search.descents()[0].status == :settled
-  expect search.ask() == []
 }

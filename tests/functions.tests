@@ -1,4 +1,4 @@
-// Standard test functions for global optimization, with their published ranges and lowest values.
+// The functions that several files search. This file has no tests of its own.
 
 import boxsearch { Bounds }
 import math { pi }
@@ -19,6 +19,13 @@ pub fn himmelblau(point: [F64]) -> F64 {
   (x * x + y - 11.0).powi(2) + (x + y * y - 7.0).powi(2)
 }
 
+// This fails before it gets to its bottom.
+pub fn bowl_cut_short(point: [F64]) -> F64? {
+  if point[0] > 0.6 { return none }
+  1.0 + (point[0] - 0.7).powi(2) + (point[1] - 0.4).powi(2)
+}
+
+// Standard test functions for global optimization, with their published ranges and lowest values.
 pub table Standard | lowest: F64 {
   branin           | 0.397887357729738
   camel            | -1.031628453489877

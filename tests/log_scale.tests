@@ -1,7 +1,6 @@
 // Along a log parameter, equal ratios count as equal lengths, and points stay in their own units.
 
 import boxsearch { Bounds, InvalidBounds, NotAboveZero, Scale, ScaledBounds, Search }
-import ./functions { rosenbrock, rosenbrock_bounds }
 import ./helpers { cube, finish, follow_one, log_search, on_scale, run_for_points }
 
 fn agree(found: [F64], expected: [F64], relative_error: F64 = 1e-9) -> Bool {
@@ -58,18 +57,6 @@ test "a program that marks no parameter sees the same bounds and the same refusa
   expect Search([reversed]) fails InvalidBounds { parameter: 0 }
   _ = Search([reversed]) catch e {
     expect "{e}" == "parameter {e.parameter} needs finite bounds, with the lower one first"
-  }
-}
-
-test "equal bounds hold a log parameter fixed, and change no other" {
-  x = each(5e-324, 3e-8, 7.0, F64.max_value())
-  var fixed =
-    Search.with_scales(on_scale(:plain, rosenbrock_bounds) + on_scale(:log, cube(1, x, x)))
-  var free = Search(rosenbrock_bounds)
-  for _ in 0..2 {
-    expected = run_for_points(edit free, 300, point => rosenbrock(point)).map(point => point + [x])
-    expect run_for_points(edit fixed, 300, point => rosenbrock(point)) == expected
-    expect fixed.follow(2) == free.follow(2)
   }
 }
 

@@ -98,14 +98,3 @@ test "a slow evaluation doesn't hold up the rest" {
   expect search.request_count() == 110
   expect search.best() == Sample { point: slow.point, value: -1.0 }
 }
-
-test "a fixed parameter changes nothing else" {
-  bounds = Standard.branin.bounds()
-  free = searched(bounds, 200, point => Standard.branin.at(point)).best() else panic("has a best")
-  fixed = searched(cube(1, 7.0, 7.0) + bounds, 200, point => Standard.branin.at(point[1..]))
-  expect fixed.best() == Sample { point: [7.0] + free.point, value: free.value }
-}
-
-test "a range of one point takes one evaluation" {
-  expect searched(cube(each(0, 1, 3), 2.0, 2.0), 10, _ => 1.0).request_count() == 1
-}
