@@ -1,8 +1,10 @@
-import boxsearch { Bounds, Region, Sample, ScaledBounds, Search }
+// Which dips are listed, on functions whose dips are known. plain_dips.tests and
+// plain_followed_dips.tests check the whole rule on drawn values.
+
+import boxsearch { Sample, Search }
 import math { pi }
-import ./caller { Caller, Precision, Range, Terrain, fraction_of }
 import ./functions { Standard, himmelblau, rosenbrock, rosenbrock_bounds, shekel5_wells }
-import ./helpers { cube, distance, finish, on_scale, searched }
+import ./helpers { Height, cube, distance, finish, searched, uneven_bounds }
 
 test "Branin's three equal dips are each reported once" {
   dips =
@@ -78,107 +80,6 @@ test "dips are told apart in the widest range" {
   expect search.dips(each(0.6, 0.9)).size == 2
 }
 
-fn touch(a: Region, b: Region) -> Bool {
-  every axis, span in a.spans {
-    span.low <= b.spans[axis].high and b.spans[axis].low <= span.high
-  }
-}
-
-fn are_near(a: [F64], b: [F64], bounds: [ScaledBounds], separation: F64) -> Bool {
-  every axis, range in bounds {
-    match range.scale {
-      :plain => (a[axis] - b[axis]).abs() <= separation * (range.high - range.low)
-      :log => (fraction_of(a[axis], range) - fraction_of(b[axis], range)).abs() <= separation
-    }
-  }
-}
-
-// The boxes that water could run to from this one.
-fn downhill_from(boxes: [Region], start: Size) -> List<Size> {
-  var reached: List<Size> = [start], done = 0
-  while done < reached.size {
-    here = boxes[reached[done]]
-    for id, box in boxes {
-      if box.value is some(next)
-          and here.value is some(value)
-          and next <= value
-          and touch(here, box) {
-        reached.push_unique(id)
-      }
-    }
-
-    done += 1
-  }
-
-  reached
-}
-
-// Gives each box that hasn't been requested the value of the earlier box that it was part of.
-fn ground(search: Search, earlier: [Region]) -> List<Region> {
-  var boxes = search.boxes()
-  for edit box in boxes[search.request_count()..] {
-    box.value = earlier.first_where(whole => is_inside(box.center, whole))?.value
-  }
-
-  boxes
-}
-
-fn is_inside(point: [F64], box: Region) -> Bool {
-  every axis, span in box.spans { span.low <= point[axis] <= span.high }
-}
-
-fn plain_dips(
-  boxes: [Region],
-  requested: Size,
-  bounds: [ScaledBounds],
-  separation: F64,
-) -> List<Sample> {
-  var dips = List<Sample>()
-  for id, box in boxes[..requested] {
-    value = box.value else continue
-    downhill = downhill_from(boxes, id)
-    var is_beaten = false
-    for other_id, other in boxes {
-      rival = other.value else continue
-      is_near = other_id < requested and are_near(box.center, other.center, bounds, separation)
-      if (rival, other_id) < (value, id) and (is_near or downhill.has(other_id)) {
-        is_beaten = true
-      }
-    }
-
-    if not is_beaten { dips.push(Sample { point: box.center, value }) }
-  }
-
-  dips.sorted_by(dip => dip.value)
-}
-
-type Height = Int where 0 <= it <= 4
-
-const uneven_bounds: List<Bounds> = [
-  Bounds { low: 0.0, high: 10.0 },
-  Bounds { low: -3000.0, high: 500.0 },
-  Bounds { low: 0.01, high: 0.02 },
-  Bounds { low: 7.0, high: 7.0 },
-  Bounds { low: -9.0, high: -8.0 },
-]
-
-test "the dips are those that a plain search of the boxes finds" (heights: [Height?; 60]) {
-  for bounds in [cube(2, 0.0, 10.0)] + [1, 2, 3, 5].map(size => copy uneven_bounds[..size]) {
-    var search = Search(bounds), before_round = List<Region>()
-    for height in heights {
-      if search.boxes().size == search.request_count() { before_round = search.boxes() }
-      search.run(1, _ => height.map(number => F64(number)))
-    }
-
-    boxes = ground(search, before_round)
-    for separation in [0.0, 0.2, 0.45] {
-      expect search.dips(separation)
-        == plain_dips(boxes, heights.size, on_scale(:plain, bounds), separation)
-      expect search.dips(separation).first() == search.best()
-    }
-  }
-}
-
 test "asking for points doesn't change the dips" (turns: [(Height?, Bool); 30]) {
   for size in 1..=3 {
     var search = Search(uneven_bounds[..size]), waiting = List<Size>()
@@ -249,169 +150,6 @@ test "a descent's lowest point replaces its start, even if that was an earlier d
     expect search.follow(5, separation: 0.0, allowance: 1) == 1
     search.run(1, _ => value)
     expect search.dips(0.0).map(dip => dip.value) == [value]
-  }
-}
-
-// The ids of the centers from which no box that's downhill has a better one.
-fn plain_floors(caller: Caller) -> List<Size> {
-  boxes = caller.search.boxes()
-  var floors = List<Size>()
-  for at, box in boxes {
-    id = caller.id_of(box.center)
-    if box.value is none { continue }
-
-    // This spares most boxes the long search.
-    if boxes.any(
-      other => other.value is not none and touch(box, other) and is_better(caller, other, box)
-    ) {
-      continue
-    }
-
-    is_floor = not downhill_from(boxes, at).any(other => is_better(caller, boxes[other], box))
-    if is_floor { floors.push(id) }
-  }
-
-  floors
-}
-
-fn is_better(caller: Caller, a: Region, b: Region) -> Bool {
-  a.value is some(value)
-    and b.value is some(rival)
-    and (value, caller.id_of(a.center)) < (rival, caller.id_of(b.center))
-}
-
-// For each descent, the ids that it asked for, and how many boxes there were when it ended.
-data Trail { steps: List<Size> = [], box_count: Size? = none }
-
-fn note_ends(edit trails: List<Trail>, search: Search, box_count: Size) {
-  for at, descent in search.descents() {
-    trails.grow_to(max(trails.size, at + 1), Trail {})
-    if descent.status is not :going and trails[at].box_count is none {
-      trails[at].box_count = box_count
-    }
-  }
-}
-
-fn answer_a_batch(edit caller: Caller, edit trails: List<Trail>, terrain: Terrain) {
-  box_count = caller.search.boxes().size
-  var id = caller.points.size
-  caller.ask(none)
-  note_ends(edit trails, caller.search, box_count)
-  for at, descent in caller.search.descents() {
-    if descent.request_count > trails[at].steps.size {
-      trails[at].steps.push(id)
-      id += 1
-    }
-  }
-
-  caller.answer_all(terrain)
-  note_ends(edit trails, caller.search, caller.search.boxes().size)
-}
-
-// Whether each descent has ended, and a box has been cut since or none can be.
-fn plain_past(search: Search, trails: [Trail]) -> List<Bool> {
-  var later = copy search
-  for _ in 0..2 { _ = later.ask() }
-  count = search.boxes().size
-  trails.map(
-    trail => trail.box_count is some(then) and (then < count or later.boxes().size == count)
-  )
-}
-
-fn has_better(caller: Caller, id: Size, is_near: fn([F64]) -> Bool) -> Bool {
-  value = caller.sample(id)?.value else panic("the point has a value")
-  any other_id in 0..caller.points.size {
-    caller.sample(other_id) is some(other)
-      and (other.value, other_id) < (value, id)
-      and is_near(other.point)
-  }
-}
-
-// Whether a better point is within this many lengths of the box that a point is in.
-fn is_crowded(caller: Caller, id: Size, lengths: F64) -> Bool {
-  point = caller.points[id]
-  box = caller.search.boxes().first_where(box => {
-    every axis, span in box.spans {
-      span.low <= point[axis] and (point[axis] < span.high or span.includes_high)
-    }
-  }) else panic("the boxes cover the range")
-
-  has_better(caller, id, other => every axis, range in caller.bounds {
-    (x, span) = (point[axis], box.spans[axis])
-    width = fraction_of(span.high, range) - fraction_of(span.low, range)
-    length = lengths * F64(3).pow((width.ln() / F64(3).ln()).round())
-    reach = length * (range.high - range.low)
-    if range.scale is :log {
-      are_near([x], [other[axis]], [range], length)
-    } else {
-      range.low == range.high or x - reach <= other[axis] <= x + reach
-    }
-  })
-}
-
-// Returns the dips, and the points that may or may not be dips by how a box's length is rounded.
-fn plain_dips_with_descents(
-  caller: Caller,
-  trails: [Trail],
-  separation: F64,
-) -> (List<Sample>, List<Sample>) {
-  (descents, floors) = (caller.search.descents(), plain_floors(caller))
-  is_past = plain_past(caller.search, trails)
-  var ids = List<Size>(), left = List<Size>()
-  for id in 0..caller.points.size {
-    sample = caller.sample(id) else continue
-    if has_better(caller, id, other => are_near(sample.point, other, caller.bounds, separation)) {
-      continue
-    }
-
-    var is_left = false, is_fresh = false, is_passed = false
-    for at, descent in descents {
-      has_left = descent.start == sample and descent.lowest != sample
-      is_left = is_left or has_left
-      is_fresh = is_fresh or (has_left and not is_past[at])
-      is_passed =
-        is_passed or (trails[at].steps.has(id) and is_past[at] and descent.lowest != sample)
-    }
-
-    if not is_left and (floors.has(id) or descents.any(descent => descent.lowest == sample)) {
-      ids.push(id)
-    } else if (is_left or is_passed) and not is_fresh {
-      left.push(id)
-    }
-  }
-
-  hidden = floors.filter(id => not ids.has(id))
-  var doubtful = List<Size>()
-  for id in left {
-    has_floor = hidden.any(floor => {
-      are_near(caller.points[id], caller.points[floor], caller.bounds, separation)
-        or (id < floor and caller.sample(id)?.value == caller.sample(floor)?.value)
-    })
-
-    if not has_floor or is_crowded(caller, id, 0.99) { continue }
-    if is_crowded(caller, id, 1.01) { doubtful.push(id) } else { ids.push(id) }
-  }
-
-  dips = ids.sorted().filter_map(id => caller.sample(id)).sorted_by(dip => dip.value)
-  (dips, doubtful.filter_map(id => caller.sample(id)))
-}
-
-test "with descents, the dips are those that a plain search of all the points finds" (
-  terrain: Terrain,
-  turns: [(Precision, u8); 4],
-) {
-  for range in [Range.line, :uneven, :whole_numbers, :mixed] {
-    var caller = Caller(range.bounds()), trails = List<Trail>()
-    for (precision, allowance) in turns {
-      _ = caller.search.follow(4, 0.0, precision.tolerance, Size(allowance % 10))
-      note_ends(edit trails, caller.search, caller.search.boxes().size)
-      for _ in 0..8 { answer_a_batch(edit caller, edit trails, terrain) }
-
-      for separation in [0.0, 0.25] {
-        (dips, doubtful) = plain_dips_with_descents(caller, trails, separation)
-        expect caller.search.dips(separation).filter(dip => not doubtful.has(dip)) == dips
-      }
-    }
   }
 }
 

@@ -4,6 +4,17 @@ import boxsearch { Bounds, Descent, Scale, ScaledBounds, Search, Tolerance }
 
 pub type Finite = F64 where it.is_finite()
 
+// With so few heights, many points tie.
+pub type Height = Int where 0 <= it <= 4
+
+pub const uneven_bounds: List<Bounds> = [
+  Bounds { low: 0.0, high: 10.0 },
+  Bounds { low: -3000.0, high: 500.0 },
+  Bounds { low: 0.01, high: 0.02 },
+  Bounds { low: 7.0, high: 7.0 },
+  Bounds { low: -9.0, high: -8.0 },
+]
+
 pub fn distance(a: [F64], b: [F64]) -> F64 {
   List.filled_by(a.size, axis => (a[axis] - b[axis]).powi(2)).sum().sqrt()
 }
