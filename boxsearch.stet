@@ -195,7 +195,7 @@ fn request_held_back(edit points: Ledger, limit: Size?) -> List<Request> {
   claim every at, request in result {
     request.id == old points.outcomes.all.size + at
       and identical(request.point, points.point_of(request.id))
-      and points.division.tiling.range.has(request.point)
+      and points.range().has(request.point)
   }
 
   ready = points.held_back()
@@ -269,7 +269,7 @@ pub fn Search.follow(
     follower.tolerance == tolerance and (allowance is none or allowance == follower.allowance)
   }
 
-  free_count = @ledger.division.tiling.range.free_axes().size
+  free_count = @ledger.range().free_axes().size
   most_requests = allowance else (default_allowance_per_axis * free_count)
   followed = @followers.followed(tolerance)
   starts = dips.find(@ledger, @followers.all, separation)
@@ -435,7 +435,7 @@ pub spec fn Span.has(self, x: F64) -> Bool {
 }
 
 // Whether a point is in the range that's being searched.
-pub spec fn Search.covers(self, point: [F64]) -> Bool { @ledger.division.tiling.range.has(point) }
+pub spec fn Search.covers(self, point: [F64]) -> Bool { @ledger.range().has(point) }
 
 pub spec fn Search.point_of(self, id: Int) -> [F64] { @ledger.point_of(id) }
 
@@ -449,7 +449,7 @@ pub spec fn Search.is_waiting_for(self, id: Int) -> Bool {
 
 // Whether the search has the range that it had earlier, and the same points under the same ids.
 pub spec fn Search.continues(self, earlier: Search) -> Bool {
-  identical(@ledger.division.tiling.range, earlier.ledger.division.tiling.range)
+  identical(@ledger.range(), earlier.ledger.range())
     and every id in 0..earlier.request_count() { identical(@point_of(id), earlier.point_of(id)) }
 }
 

@@ -93,9 +93,7 @@ fn Descent.advance(edit self, ledger: Ledger) {
   proved require @is_from(ledger), every id in @steps { @has_beaten(ledger, id) }
   claim terminates
   claim @fits(ledger) and @is_up_to_date(ledger) and every id in @steps { @has_beaten(ledger, id) }
-  claim if @state is :needs(point) {
-    ledger.division.tiling.range.has(point) and ledger.lacks(point)
-  }
+  claim if @state is :needs(point) { ledger.range().has(point) and ledger.lacks(point) }
 
   while @next_point(ledger) is some(point) {
     // Reused answers use no allowance, but they can't keep a descent going forever.
@@ -120,11 +118,7 @@ fn Descent.advance(edit self, ledger: Ledger) {
 // Returns none if every point around the lowest is known to be no better.
 fn Descent.next_point(self, ledger: Ledger) -> List<F64>? {
   proved require @is_from(ledger)
-  claim if result is some(point) {
-    ledger.division.tiling.range.has(point)
-  } else {
-    @is_at_bottom(ledger)
-  }
+  claim if result is some(point) { ledger.range().has(point) } else { @is_at_bottom(ledger) }
 
   claim if @walk.is_over() and result is some(point) {
     is_better_if_answered(ledger, point, @lowest)
@@ -132,7 +126,7 @@ fn Descent.next_point(self, ledger: Ledger) -> List<F64>? {
 
   if @walk.point() is some(point) { return point }
 
-  for axis in 0..ledger.division.tiling.range.sides.size {
+  for axis in 0..ledger.range().sides.size {
     invariant every done in 0..axis {
       is_no_lower(ledger, @lowest, done, @tolerance)
         and is_no_lower(ledger, @lowest, done, -@tolerance)
@@ -149,7 +143,7 @@ fn Descent.next_point(self, ledger: Ledger) -> List<F64>? {
 // better.
 fn unchecked(ledger: Ledger, lowest: Size, axis: Size, fraction: F64) -> List<F64>? {
   claim if result is some(point) {
-    ledger.division.tiling.range.has(point)
+    ledger.range().has(point)
   } else {
     is_no_lower(ledger, lowest, axis, fraction)
   }
@@ -157,7 +151,7 @@ fn unchecked(ledger: Ledger, lowest: Size, axis: Size, fraction: F64) -> List<F6
   claim if result is some(point) { is_better_if_answered(ledger, point, lowest) }
 
   var point = ledger.point(lowest)
-  point[axis] = ledger.division.tiling.range.sides[axis].nudged(point[axis], fraction)
+  point[axis] = ledger.range().sides[axis].nudged(point[axis], fraction)
   id = ledger.find(point) else return point
   if ledger.outcomes.is_answered(id) and not ledger.outcomes.is_better(id, lowest) {
     none
@@ -211,7 +205,7 @@ pub spec fn Descent.is_up_to_date(self, ledger: Ledger) -> Bool {
 
 // Whether the descent is in the ledger's range, and no higher than it began.
 spec fn Descent.is_from(self, ledger: Ledger) -> Bool {
-  identical(@walk.frame.range, ledger.division.tiling.range)
+  identical(@walk.frame.range, ledger.range())
     and ledger.outcomes.value(@start) is some(first)
     and ledger.outcomes.value(@lowest) is some(least)
     and (least < first or (least == first and @lowest <= @start))
@@ -230,7 +224,7 @@ spec fn Descent.has_beaten(self, ledger: Ledger, id: Size) -> Bool {
 }
 
 pub spec fn Descent.is_at_bottom(self, ledger: Ledger) -> Bool {
-  every axis in 0..ledger.division.tiling.range.sides.size {
+  every axis in 0..ledger.range().sides.size {
     is_no_lower(ledger, @lowest, axis, @tolerance)
       and is_no_lower(ledger, @lowest, axis, -@tolerance)
   }
@@ -240,8 +234,7 @@ pub spec fn Descent.is_at_bottom(self, ledger: Ledger) -> Bool {
 // lower.
 spec fn is_no_lower(ledger: Ledger, lowest: Size, axis: Int, fraction: F64) -> Bool {
   any id in 0..ledger.outcomes.all.size {
-    ledger.point_of(id)
-        == beside(ledger.point_of(lowest), ledger.division.tiling.range, axis, fraction)
+    ledger.point_of(id) == beside(ledger.point_of(lowest), ledger.range(), axis, fraction)
       and ledger.outcomes.is_answered(id)
       and not (ledger.outcomes.value(id) is some(value)
         and ledger.outcomes.value(lowest) is some(least)
@@ -278,7 +271,7 @@ pub proof fn still_fits(descent: Descent, earlier: Ledger, ledger: Ledger) {
   require descent.fits(earlier), ledger.continues(earlier)
   claim descent.fits(ledger)
 
-  prove every axis in 0..ledger.division.tiling.range.sides.size {
+  prove every axis in 0..ledger.range().sides.size {
     every fraction: F64 {
       if is_no_lower(earlier, descent.lowest, axis, fraction) {
         is_no_lower(ledger, descent.lowest, axis, fraction)

@@ -45,7 +45,7 @@ pub type Ledger {
 
 pub fn Ledger.new(whole: Tile) -> Ledger {
   proved require whole.has_all_edges()
-  claim identical(result.division.tiling.range, whole) and result.has_every_center()
+  claim identical(result.range(), whole) and result.has_every_center()
   claim result.outcomes.all.is_empty() and result.entries is [:center(_)]
 
   var ledger = Ledger { division: Division(whole) }
@@ -53,8 +53,10 @@ pub fn Ledger.new(whole: Tile) -> Ledger {
   ledger
 }
 
+pub fn Ledger.range(self) -> read Tile { @division.tiling.range }
+
 pub fn Ledger.point(self, id: Size) -> List<F64> {
-  claim identical(result, @point_of(id)) and @division.tiling.range.has(result)
+  claim identical(result, @point_of(id)) and @range().has(result)
 
   match @entries[id] {
     :center(tile) => @division.tiling.tiles[tile].center()
@@ -128,7 +130,7 @@ pub fn Ledger.record(edit self, id: Size, answer: F64?) {
 
 // Enters a new point for a descent, and returns its id.
 pub fn Ledger.enter_step(edit self, take point: List<F64>) -> Size {
-  proved require @division.tiling.range.has(point), @lacks(point)
+  proved require @range().has(point), @lacks(point)
   claim @adds_steps_to(old self)
 
   id = @entries.size
@@ -211,7 +213,7 @@ pub spec fn Ledger.has_every_center(self) -> Bool {
 
 // Whether the ledger still has the range, the points and the answers that it had earlier.
 pub spec fn Ledger.continues(self, earlier: Ledger) -> Bool {
-  identical(@division.tiling.range, earlier.division.tiling.range)
+  identical(@range(), earlier.range())
     and earlier.entries.size <= @entries.size
     and (every id in 0..earlier.entries.size { identical(@point_of(id), earlier.point_of(id)) })
     and every id, outcome in earlier.outcomes.all {

@@ -59,10 +59,9 @@ fn has_better_nearby(ledger: Ledger, steps: StepsByTile, id: Size, separation: F
   claim result or is_best_nearby(ledger, id, separation)
   claim if result { ledger.outcomes.best_id != id }
 
-  tiling = ledger.division.tiling
-  region = surroundings(ledger.point(id), tiling.range, separation)
+  region = surroundings(ledger.point(id), ledger.range(), separation)
   prove every other in 0..ledger.entries.size {
-    if is_close(ledger.point_of(other), ledger.point_of(id), tiling.range, separation) {
+    if is_close(ledger.point_of(other), ledger.point_of(id), ledger.range(), separation) {
       lies_in(ledger.point_of(other), region)
     }
   }
@@ -72,7 +71,7 @@ fn has_better_nearby(ledger: Ledger, steps: StepsByTile, id: Size, separation: F
 
 pub fn has_better_in(ledger: Ledger, steps: StepsByTile, id: Size, region: [(F64, F64)]) -> Bool {
   proved require ledger.has_every_center(), lists_all(ledger, steps)
-  proved require region.size == ledger.division.tiling.range.sides.size
+  proved require region.size == ledger.range().sides.size
   claim result or every other in 0..ledger.entries.size { not is_rival(ledger, other, id, region) }
   claim if result {
     any other: Size { ledger.outcomes.is_better(other, id) }
@@ -97,7 +96,7 @@ fn has_better_in_tile(
   id: Size,
   region: [(F64, F64)],
 ) -> Bool {
-  require tile < ledger.center_ids.size, region.size == ledger.division.tiling.range.sides.size
+  require tile < ledger.center_ids.size, region.size == ledger.range().sides.size
   claim never panics
   claim result or every other: Size {
     not (holds(ledger, steps, tile, other) and is_rival(ledger, other, id, region))
@@ -113,7 +112,7 @@ fn has_better_in_tile(
 }
 
 fn is_better_in(ledger: Ledger, other: Size, id: Size, region: [(F64, F64)]) -> Bool {
-  require region.size == ledger.division.tiling.range.sides.size
+  require region.size == ledger.range().sides.size
   claim never panics
   claim if result {
     ledger.outcomes.is_better(other, id)
@@ -175,12 +174,7 @@ pub fn is_in(point: [F64], region: [(F64, F64)]) -> Bool {
 pub spec fn is_best_nearby(ledger: Ledger, id: Size, separation: F64) -> Bool {
   ledger.outcomes.value(id) is some(value) and every other: Size {
     if ledger.outcomes.value(other) is some(rival)
-        and is_close(
-          ledger.point_of(other),
-          ledger.point_of(id),
-          ledger.division.tiling.range,
-          separation,
-        ) {
+        and is_close(ledger.point_of(other), ledger.point_of(id), ledger.range(), separation) {
       not (rival < value or (rival == value and other < id))
     }
   }

@@ -122,7 +122,7 @@ fn UnlistedDips.has_one_close_or_level(self, ledger: Ledger, id: Size, separatio
     return true
   }
 
-  region = surroundings(ledger.point(id), ledger.division.tiling.range, separation)
+  region = surroundings(ledger.point(id), ledger.range(), separation)
   ledger.division.tiling.any_touching(region, tile => {
     dip = ledger.center_ids[tile]
     @ids.has(dip) and is_in(ledger.point(dip), region)
@@ -143,12 +143,12 @@ fn is_best_within_box_length(ledger: Ledger, steps: StepsByTile, id: Size, lowes
 
 // A cut only counts once it's answered, so that asking for points doesn't change the dips.
 fn box_length_around(ledger: Ledger, id: Size) -> List<(F64, F64)> {
-  claim result.size == ledger.division.tiling.range.sides.size
+  claim result.size == ledger.range().sides.size
 
   tiling = ledger.division.tiling
   point = ledger.point(id)
   lengths = tiling.lengths_at(point, tile => ledger.division.outcomes.is_answered(tile))
-  region_around(point, tiling.range, lengths)
+  region_around(point, ledger.range(), lengths)
 }
 
 // The claims above are written in these terms.
@@ -175,9 +175,9 @@ spec fn has_later_box(ledger: Ledger, descent: Descent) -> Bool {
 
 spec fn are_close_or_level(ledger: Ledger, id: Size, dip: Size, separation: F64) -> Bool {
   ledger.outcomes.value(dip) == ledger.outcomes.value(id)
-    or (ledger.point_of(id).size == ledger.division.tiling.range.sides.size
+    or (ledger.point_of(id).size == ledger.range().sides.size
       and lies_in(
         ledger.point_of(dip),
-        surroundings(ledger.point_of(id), ledger.division.tiling.range, separation),
+        surroundings(ledger.point_of(id), ledger.range(), separation),
       ))
 }

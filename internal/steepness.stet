@@ -79,7 +79,7 @@ fn noise_by_axis(ledger: Ledger, limit: Steepness) -> List<F64> {
     if outcome is :value(value) { largest = max(largest, value.abs()) }
   }
 
-  ledger.division.tiling.range.sides.map(whole => match whole.scale {
+  ledger.range().sides.map(whole => match whole.scale {
     :plain => noise_in(whole.low, whole.high)
     :log => noise_in(whole.low, whole.high).min_ignoring_nan(noise * largest / limit)
   })
@@ -97,7 +97,7 @@ pub fn lower_bound(ledger: Ledger, limit: Steepness) -> F64? {
 
   claim if result is some(bound) and hypot_keeps_order() {
     every point: List<F64> {
-      if ledger.division.tiling.range.has(point) { holds_at(ledger, limit, point, bound) }
+      if ledger.range().has(point) { holds_at(ledger, limit, point, bound) }
     }
   }
 
@@ -106,9 +106,7 @@ pub fn lower_bound(ledger: Ledger, limit: Steepness) -> F64? {
     else panic("the first value is always a center's")
 
   prove every point: List<F64> {
-    if hypot_keeps_order() and ledger.division.tiling.range.has(point) {
-      holds_at(ledger, limit, point, floor)
-    }
+    if hypot_keeps_order() and ledger.range().has(point) { holds_at(ledger, limit, point, floor) }
   } by {
     floor_holds(ledger, limit, point, floor)
   }
@@ -250,7 +248,7 @@ pub spec fn holds_at(ledger: Ledger, limit: Steepness, point: [F64], bound: F64)
 proof fn floor_holds(ledger: Ledger, limit: Steepness, point: List<F64>, floor: F64) {
   spec tiling = ledger.division.tiling
 
-  require hypot_keeps_order(), ledger.division.tiling.range.has(point)
+  require hypot_keeps_order(), ledger.range().has(point)
   require every tile in ledger.division.tiling.tiles {
     is_supported(ledger.division.tiling, ledger.division.outcomes, limit, tile, floor)
   }

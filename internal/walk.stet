@@ -21,10 +21,10 @@ type Outset { origin: Size, size: F64, plan: Plan, untried_axes: List<Size> }
 pub type Walk { pub readonly frame: Frame, stage: Stage }
 
 pub fn Walk.new(ledger: Ledger, origin: Size, size: F64, tolerance: F64, plan: Plan) -> Walk {
-  claim identical(result.frame.range, ledger.division.tiling.range)
+  claim identical(result.frame.range, ledger.range())
   claim if plan is :move_all { result.stages_left() <= 2 }
 
-  frame = Frame(ledger.division.tiling.range, ledger.point(origin), tolerance)
+  frame = Frame(ledger.range(), ledger.point(origin), tolerance)
   untried_axes = near_axes(frame, frame.origin)
   set_out(ledger, frame, Outset { origin, size, plan, untried_axes })
 }
@@ -58,8 +58,7 @@ pub fn Walk.point(self) -> List<F64>? {
 
 // Takes the answer for that point, which may have become the descent's lowest.
 pub fn Walk.tell(edit self, ledger: Ledger, id: Size, lowest: Size, is_new_low: Bool) {
-  claim identical(@frame.range, old @frame.range)
-    or identical(@frame.range, ledger.division.tiling.range)
+  claim identical(@frame.range, old @frame.range) or identical(@frame.range, ledger.range())
   claim is_new_low or @is_nearer_its_end(old self)
 
   match edit @stage {
@@ -84,7 +83,7 @@ fn after_bound(ledger: Ledger, take outset: Outset, tried: Size, tolerance: F64)
     outset.origin = tried
   }
 
-  frame = Frame(ledger.division.tiling.range, ledger.point(outset.origin), tolerance)
+  frame = Frame(ledger.range(), ledger.point(outset.origin), tolerance)
   set_out(ledger, frame, outset)
 }
 
