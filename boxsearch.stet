@@ -335,7 +335,7 @@ pub fn Search.best(self) -> Sample? {
     if @value_of(id) is some(value) { result is some(best) and best.value <= value }
   }
 
-  @sample(try @ledger.outcomes.best_id)
+  @sample(try @ledger.outcomes.best_index)
 }
 
 // Returns the lowest point found in each distinct dip, from the best point upward. A point only
@@ -408,7 +408,7 @@ fn Search.region(self, id: Size) -> Region {
     includes_high: side.includes_high,
   })
 
-  Region { spans, center: tile.center(), value: @ledger.division.outcomes.value(id) }
+  Region { spans, center: tile.center(), value: @ledger.division.tile_outcomes.value(id) }
 }
 
 fn Search.sample(self, id: Size) -> Sample {

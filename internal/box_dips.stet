@@ -11,13 +11,14 @@ pub fn find(ledger: Ledger) -> List<Size> {
   claim are_box_dips(ledger, result)
 
   tiling = ledger.division.tiling
-  outcomes = ledger.division.outcomes
+  outcomes = ledger.division.tile_outcomes
   var found = List<Size>(), is_visited = List.filled(tiling.tiles.size, false)
   for id, outcome in ledger.outcomes.all {
     invariant is_visited.size == tiling.tiles.size
       and has_whole_levels(tiling, outcomes, is_visited)
     invariant every dip in found { is_box_dip(ledger, dip) }
-    invariant if ledger.outcomes.best_id is some(best) and ledger.entries[best] is :center(tile) {
+    invariant if ledger.outcomes.best_index is some(best)
+        and ledger.entries[best] is :center(tile) {
       if id <= best { not is_visited[tile] } else { found.has(best) }
     }
 
@@ -123,7 +124,7 @@ fn visit_level(
 // Whether some points are all box dips, and have the best point among them if a tile asked for it.
 pub spec fn are_box_dips(ledger: Ledger, ids: [Size]) -> Bool {
   (every id in ids { is_box_dip(ledger, id) })
-    and if ledger.outcomes.best_id is some(best) and ledger.entries[best] is :center(_) {
+    and if ledger.outcomes.best_index is some(best) and ledger.entries[best] is :center(_) {
       ids.has(best)
     }
 }
@@ -132,7 +133,8 @@ pub spec fn are_box_dips(ledger: Ledger, ids: [Size]) -> Bool {
 pub spec fn is_box_dip(ledger: Ledger, id: Size) -> Bool {
   ledger.outcomes.value(id) is some(value) and any tile, center_id in ledger.center_ids {
     center_id == id and any level: List<Size> {
-      level.has(tile) and is_hollow(ledger.division.tiling, ledger.division.outcomes, level, value)
+      level.has(tile)
+        and is_hollow(ledger.division.tiling, ledger.division.tile_outcomes, level, value)
     }
   }
 }

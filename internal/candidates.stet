@@ -1,7 +1,7 @@
 // Chooses the boxes that look best for their size, which the method calls "potentially optimal".
 
 // A box that could be split. Its value is infinite if nothing is known about it.
-pub data Candidate { id: Size, size: F64, value: F64 } where size >= 0.0
+pub data Candidate { tile_id: Size, size: F64, value: F64 } where size >= 0.0
 
 // The candidates of one size.
 type Group { size: F64, members: Heap<Candidate> }
@@ -29,23 +29,23 @@ spec fn is_in(groups: [Group], candidate: Candidate) -> Bool {
 }
 
 // How many times a box is among the candidates.
-pub spec fn Candidates.count_of(self, id: Int) -> Int {
+pub spec fn Candidates.count_of(self, tile_id: Int) -> Int {
   claim result >= 0
   claim every candidate: Candidate {
-    if @has(candidate) and candidate.id == id { result > 0 }
+    if @has(candidate) and candidate.tile_id == tile_id { result > 0 }
   }
 
   claim if result > 0 {
     any group in @groups {
-      any member in group.members.items() { member.id == id and @has(member) }
+      any member in group.members.items() { member.tile_id == tile_id and @has(member) }
     }
   }
 
-  count_in(@groups, id)
+  count_in(@groups, tile_id)
 }
 
-spec fn count_in(groups: [Group], id: Int) -> Int {
-  groups.sum(group => group.members.items().count(member => member.id == id))
+spec fn count_in(groups: [Group], tile_id: Int) -> Int {
+  groups.sum(group => group.members.items().count(member => member.tile_id == tile_id))
 }
 
 pub fn Candidates.new() -> Candidates { Candidates { groups: [] } }
@@ -53,8 +53,9 @@ pub fn Candidates.new() -> Candidates { Candidates { groups: [] } }
 pub fn Candidates.is_empty(self) -> Bool { @groups.is_empty() }
 
 pub fn Candidates.add(edit self, candidate: Candidate) {
-  claim every id: Size {
-    @count_of(id) == (old self).count_of(id) + if id == candidate.id { 1 } else { 0 }
+  claim every tile_id: Size {
+    @count_of(tile_id)
+      == (old self).count_of(tile_id) + if tile_id == candidate.tile_id { 1 } else { 0 }
   }
 
   claim every other: Candidate {
@@ -69,18 +70,19 @@ pub fn Candidates.add(edit self, candidate: Candidate) {
   @groups[at].members.push(candidate, is_better)
 }
 
-// Removes and returns the candidates to split next, largest first, and at most one of each size.
+// Removes the candidates to split next, at most one of each size, and returns their tile ids,
+// largest first.
 //
 // If the function fell at some slope, a box could hold `value - slope * size`. A box is chosen if
 // there's a slope at which that's the lowest of any box, and reaches the target. A steep enough
 // slope always favors one of the largest, which is why no box waits forever.
 pub fn Candidates.take_promising(edit self, target: F64) -> List<Size> {
-  claim every id: Size {
-    @count_of(id) + result.count_of(id) == (old self).count_of(id)
+  claim every tile_id: Size {
+    @count_of(tile_id) + result.count_of(tile_id) == (old self).count_of(tile_id)
   }
 
   claim if result.is_empty() {
-    every id: Size { (old self).count_of(id) == 0 }
+    every tile_id: Size { (old self).count_of(tile_id) == 0 }
   }
 
   claim every candidate: Candidate {
@@ -89,7 +91,7 @@ pub fn Candidates.take_promising(edit self, target: F64) -> List<Size> {
 
   claim if result.first() is some(first) {
     any largest: Candidate {
-      (old self).has(largest) and largest.id == first and every other: Candidate {
+      (old self).has(largest) and largest.tile_id == first and every other: Candidate {
         if (old self).has(other) { other.size <= largest.size }
       }
     }
@@ -98,19 +100,19 @@ pub fn Candidates.take_promising(edit self, target: F64) -> List<Size> {
   leaders = @groups.map(group => group.members.peek() else panic("no group is empty"))
   var chosen = List<Size>()
   for at in lower_hull(leaders.map(leader => (leader.size, leader.value)), target) {
-    invariant every id: Size {
-      count_in(@groups, id) + chosen.count_of(id) == count_in(old @groups, id)
+    invariant every tile_id: Size {
+      count_in(@groups, tile_id) + chosen.count_of(tile_id) == count_in(old @groups, tile_id)
     }
 
     leader = @groups[at].members.pop(is_better) else panic("no group is empty")
-    chosen.push(leader.id)
+    chosen.push(leader.tile_id)
   }
 
   @groups.retain(group => not group.members.is_empty())
   chosen
 }
 
-fn is_better(a: Candidate, b: Candidate) -> Bool { (a.value, a.id) < (b.value, b.id) }
+fn is_better(a: Candidate, b: Candidate) -> Bool { (a.value, a.tile_id) < (b.value, b.tile_id) }
 
 // A size and a value.
 type Dot = (F64, F64)

@@ -1,7 +1,7 @@
-// Each candidate's id is its position.
+// Each candidate's tile id is its position.
 fn candidates_at(dots: [Dot]) -> Candidates {
   var candidates = Candidates()
-  for id, (size, value) in dots { candidates.add(Candidate { id, size, value }) }
+  for tile_id, (size, value) in dots { candidates.add(Candidate { tile_id, size, value }) }
   candidates
 }
 
@@ -27,10 +27,10 @@ type Small = Int where 1 <= it <= 5
 
 // The method's definition, in whole numbers. With sizes up to 5, every slope at which two boxes
 // tie is a whole number of sixtieths.
-fn is_potentially_optimal(boxes: [(Small, Small)], id: Size, target: Int) -> Bool {
+fn is_potentially_optimal(boxes: [(Small, Small)], tile_id: Size, target: Int) -> Bool {
   for sixtieths in 1..=600 {
     hopes = boxes.map(((size, value)) => 60 * value - sixtieths * size)
-    if hopes[id] == hopes.min() and hopes[id] <= 60 * target { return true }
+    if hopes[tile_id] == hopes.min() and hopes[tile_id] <= 60 * target { return true }
   }
 
   false
@@ -39,8 +39,10 @@ fn is_potentially_optimal(boxes: [(Small, Small)], id: Size, target: Int) -> Boo
 test "the choice follows the method's definition" (boxes: List<(Small, Small)>, gain: Small) {
   target = (boxes.map(box => box.1).min() else 0) + 1 - gain
   var expected = List<Size>()
-  for id, box in boxes {
-    if boxes.find(box) == id and is_potentially_optimal(boxes, id, target) { expected.push(id) }
+  for tile_id, box in boxes {
+    if boxes.find(box) == tile_id and is_potentially_optimal(boxes, tile_id, target) {
+      expected.push(tile_id)
+    }
   }
 
   var candidates = candidates_at(boxes.map(((size, value)) => (F64(size), F64(value))))

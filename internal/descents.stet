@@ -135,7 +135,7 @@ pub proof fn all_still_fit(descents: [Descent], earlier: Ledger, ledger: Ledger)
 // No descent leaves the best point, and the one that stepped on it has it as its lowest.
 pub proof fn best_is_kept(descents: [Descent], ledger: Ledger) {
   require fit(descents, ledger), are_up_to_date(descents, ledger)
-  claim if ledger.outcomes.best_id is some(best) {
+  claim if ledger.outcomes.best_index is some(best) {
     (every descent in descents { not descent.has_left(best) })
       and (ledger.entries[best] is :center(_) or any descent in descents { descent.lowest == best })
   }

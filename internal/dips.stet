@@ -17,7 +17,7 @@ import ./returning { UnlistedDips, has_returned }
 pub fn find(ledger: Ledger, descents: [Descent], separation: F64) -> List<Size> {
   proved require ledger.has_every_center(), fit(descents, ledger), are_up_to_date(descents, ledger)
   claim every id in result { is_bottom(ledger, descents, id, separation) }
-  claim result.first() == ledger.outcomes.best_id
+  claim result.first() == ledger.outcomes.best_index
 
   steps = steps_by_tile(ledger)
   shown = box_dips.find(ledger)
@@ -26,7 +26,7 @@ pub fn find(ledger: Ledger, descents: [Descent], separation: F64) -> List<Size> 
 
   unlisted = UnlistedDips(ledger, shown.filter(id => not bottoms.has(id)))
   bottoms.extend(returning.find(ledger, descents, left, steps, unlisted, separation))
-  prove if ledger.outcomes.best_id is some(best) { bottoms.has(best) }
+  prove if ledger.outcomes.best_index is some(best) { bottoms.has(best) }
   prove every id in bottoms { is_bottom(ledger, descents, id, separation) }
 
   bottoms.keys().map(id => (ledger.value(id), id)).sorted().map(((_, id)) => id)
@@ -37,13 +37,13 @@ fn low_points(ledger: Ledger, descents: [Descent], shown: [Size], left: LeftStar
   proved require fit(descents, ledger), are_up_to_date(descents, ledger)
   proved require are_box_dips(ledger, shown), are_left_starts(descents, left)
   claim every id in result { is_low_point(ledger, descents, id) }
-  claim if ledger.outcomes.best_id is some(best) { result.has(best) }
+  claim if ledger.outcomes.best_index is some(best) { result.has(best) }
 
   proof best_is_kept(descents, ledger)
   var ids = Set.of(shown)
   for at, descent in descents {
     invariant every id in ids { is_candidate(ledger, descents, id) }
-    invariant if ledger.outcomes.best_id is some(best) {
+    invariant if ledger.outcomes.best_index is some(best) {
       ids.has(best) or any later in at..descents.size { descents[later].lowest == best }
     }
 

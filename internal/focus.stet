@@ -18,11 +18,11 @@ pub fn Focus.new(axis_count: Size) -> Focus {
 }
 
 // Compares a point that has just been answered with the one whose tile it was cut from.
-pub fn Focus.observe(edit self, tiling: Tiling, outcomes: Outcomes, id: Size) {
-  parent = tiling.parent(id) else return
-  value = outcomes.value(id) else return
-  parent_value = outcomes.value(parent) else return
-  for axis, side in tiling.tiles[id].sides {
+pub fn Focus.observe(edit self, tiling: Tiling, tile_outcomes: Outcomes, tile_id: Size) {
+  parent = tiling.parent(tile_id) else return
+  value = tile_outcomes.value(tile_id) else return
+  parent_value = tile_outcomes.value(parent) else return
+  for axis, side in tiling.tiles[tile_id].sides {
     if side.center != tiling.tiles[parent].sides[axis].center and @effects[axis] is not :matters {
       @effects[axis] = if value == parent_value { :only_ties } else { :matters }
     }
@@ -31,7 +31,7 @@ pub fn Focus.observe(edit self, tiling: Tiling, outcomes: Outcomes, id: Size) {
 
 // Brings the focus up to date, and returns whether it changed. That's rare, since a parameter's
 // effect only changes twice at most.
-pub fn Focus.update(edit self, tiling: Tiling, outcomes: Outcomes) -> Bool {
+pub fn Focus.update(edit self, tiling: Tiling, tile_outcomes: Outcomes) -> Bool {
   var idle = List<Size>()
   for axis, effect in @effects {
     if effect is :only_ties { idle.push(axis) }
@@ -42,7 +42,7 @@ pub fn Focus.update(edit self, tiling: Tiling, outcomes: Outcomes) -> Bool {
   if idle == @held.map(((axis, _)) => axis) { return false }
 
   // The model may fail in the middle of the range, but it's known to work at the best point.
-  best = tiling.tiles[outcomes.best_id else panic("two values have been compared")]
+  best = tiling.tiles[tile_outcomes.best_index else panic("two values have been compared")]
   @held = idle.map(axis => (axis, best.sides[axis].center))
   true
 }

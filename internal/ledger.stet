@@ -19,7 +19,7 @@ pub type Ledger {
   step_ids: Map<List<u64>, Size> = Map(),
 }
   claim @division.tiling.range.has_all_edges()
-  claim @outcomes.all.size <= @entries.size and @center_ids.size == @division.outcomes.all.size
+  claim @outcomes.all.size <= @entries.size and @center_ids.size == @division.tile_outcomes.all.size
   // Each point can be looked up, and a lookup leads to the right one.
   claim every id, entry in @entries {
     match entry {
@@ -34,7 +34,7 @@ pub type Ledger {
   claim every tile, id in @center_ids {
     id < @entries.size
       and @entries[id].point_in(@division.tiling) == @division.tiling.tiles[tile].point()
-      and identical(@division.outcomes.all[tile], @outcomes.all.get(id) else :waiting)
+      and identical(@division.tile_outcomes.all[tile], @outcomes.all.get(id) else :waiting)
   }
   // No point is entered twice.
   claim every later in 0..@entries.size {
@@ -245,6 +245,6 @@ spec fn key(point: [F64]) -> [u64] { point.map(x => bits_of(x)) }
 pub proof fn centers_are_entered(ledger: Ledger) {
   claim every tile, id in ledger.center_ids {
     ledger.point_of(id) == ledger.division.tiling.tiles[tile].point()
-      and identical(ledger.outcomes.value(id), ledger.division.outcomes.value(tile))
+      and identical(ledger.outcomes.value(id), ledger.division.tile_outcomes.value(tile))
   }
 }

@@ -30,10 +30,11 @@ test "a new tile shares a step's answer, even a failure or one that's late" {
   if not is_late { ledger.record(step, answer) }
   ledger.divide()
   expect ledger.held_back() == 1 and ledger.point(2) == [15.0]
-  expect ledger.division.outcomes.is_answered(1) == not is_late
+  expect ledger.division.tile_outcomes.is_answered(1) == not is_late
 
   if is_late { ledger.record(step, answer) }
-  expect ledger.division.outcomes.is_answered(1) and ledger.division.outcomes.value(1) == answer
+  expect ledger.division.tile_outcomes.is_answered(1)
+    and ledger.division.tile_outcomes.value(1) == answer
 }
 
 test "a round that needs no new point is followed by another" {
@@ -51,6 +52,6 @@ test "the division doesn't hear of a step that's no center" {
   var ledger = begun()
   step = ledger.request_step(4.0)
   ledger.record(step, -1.0)
-  expect ledger.outcomes.best_id == step
-  expect ledger.division.outcomes == begun().division.outcomes
+  expect ledger.outcomes.best_index == step
+  expect ledger.division.tile_outcomes == begun().division.tile_outcomes
 }

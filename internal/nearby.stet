@@ -35,11 +35,11 @@ pub fn unbeaten(ledger: Ledger, steps: StepsByTile, ids: Set<Size>, separation: 
   proved require ledger.has_every_center(), lists_all(ledger, steps)
   proved require every id in ids { ledger.outcomes.value(id) is not none }
   claim every id in result { ids.has(id) and is_best_nearby(ledger, id, separation) }
-  claim if ledger.outcomes.best_id is some(best) and ids.has(best) { result.has(best) }
+  claim if ledger.outcomes.best_index is some(best) and ids.has(best) { result.has(best) }
 
   var kept = Set<Size>()
   for id in ids {
-    invariant if ledger.outcomes.best_id is some(best) and ids.has(best) {
+    invariant if ledger.outcomes.best_index is some(best) and ids.has(best) {
       kept.has(best) or _rest.has(best)
     }
 
@@ -57,7 +57,7 @@ fn has_better_nearby(ledger: Ledger, steps: StepsByTile, id: Size, separation: F
   proved require ledger.outcomes.value(id) is not none
   proved require ledger.has_every_center(), lists_all(ledger, steps)
   claim result or is_best_nearby(ledger, id, separation)
-  claim if result { ledger.outcomes.best_id != id }
+  claim if result { ledger.outcomes.best_index != id }
 
   region = surroundings(ledger.point(id), ledger.range(), separation)
   prove every other in 0..ledger.entries.size {

@@ -1,9 +1,9 @@
 test "a failure is never the best, even when there's nothing else" {
   failures: List<F64?> = [none, F64.nan(), F64.infinity(), -F64.infinity()]
   var outcomes = Outcomes()
-  id = outcomes.open()
-  outcomes.record(id, failures[each(0..4)])
-  expect outcomes.all == [:failed] and outcomes.best_id is none
+  index = outcomes.open()
+  outcomes.record(index, failures[each(0..4)])
+  expect outcomes.all == [:failed] and outcomes.best_index is none
 }
 
 test "a tie goes to the earlier request, whichever is answered first" {
@@ -13,13 +13,13 @@ test "a tie goes to the earlier request, whichever is answered first" {
   outcomes.record(first, -4.0)
   outcomes.record(0, 7.0)
   outcomes.record(3 - first, -4.0)
-  expect outcomes.best_id == 1 and outcomes.value(1) == -4.0
+  expect outcomes.best_index == 1 and outcomes.value(1) == -4.0
 }
 
 test "the typical value comes from the first requests, and not the first answers" {
   var outcomes = Outcomes()
   for _ in 0..100 { _ = outcomes.open() }
   expect outcomes.typical_value() is none
-  for id in reverse 0..100 { outcomes.record(id, -F64(id)) }
+  for index in reverse 0..100 { outcomes.record(index, -F64(index)) }
   expect outcomes.typical_value() == -12.0
 }

@@ -25,16 +25,16 @@ pub fn Pace.new(axis_count: Size) -> Pace {
 }
 
 // Returns the value that a box must have a chance of reaching to be split in this round.
-pub fn Pace.next_target(edit self, outcomes: Outcomes) -> F64 {
-  best_id = outcomes.best_id else return F64.infinity()
-  best = outcomes.value(best_id) else panic("the best point has a value")
-  typical = outcomes.typical_value() else panic("there's at least one value")
+pub fn Pace.next_target(edit self, tile_outcomes: Outcomes) -> F64 {
+  best_tile_id = tile_outcomes.best_index else return F64.infinity()
+  best = tile_outcomes.value(best_tile_id) else panic("the best point has a value")
+  typical = tile_outcomes.typical_value() else panic("there's at least one value")
   real_gain = exploring_gain * (typical - best)
   if best + real_gain < @last_gain_value {
     @last_gain_value = best
-    @last_gain_at = outcomes.all.size
+    @last_gain_at = tile_outcomes.all.size
   }
 
-  spell = (outcomes.all.size - @last_gain_at) / @spell_points
+  spell = (tile_outcomes.all.size - @last_gain_at) / @spell_points
   best - if spell % spells_per_polish == 0 { polishing_gain * best.abs() } else { real_gain }
 }

@@ -75,7 +75,7 @@ fn BoxProgress.new(ledger: Ledger) -> BoxProgress {
     if result.has_box_after(descent) { has_later_box(ledger, descent) }
   }
 
-  outcomes = ledger.division.outcomes.all
+  outcomes = ledger.division.tile_outcomes.all
   BoxProgress {
     newest_answered: outcomes.find_last_where(outcome => outcome is not :waiting),
     is_finished: ledger.division.tiling.tiles.all(tile => tile.divisible_axes().is_empty())
@@ -147,7 +147,7 @@ fn box_length_around(ledger: Ledger, id: Size) -> List<(F64, F64)> {
 
   tiling = ledger.division.tiling
   point = ledger.point(id)
-  lengths = tiling.lengths_at(point, tile => ledger.division.outcomes.is_answered(tile))
+  lengths = tiling.lengths_at(point, tile => ledger.division.tile_outcomes.is_answered(tile))
   region_around(point, ledger.range(), lengths)
 }
 
@@ -169,7 +169,7 @@ spec fn has_box_since_left(ledger: Ledger, descents: [Descent], id: Size) -> Boo
 spec fn has_later_box(ledger: Ledger, descent: Descent) -> Bool {
   not descent.is_going()
     and ((any tile: Size {
-      tile >= descent.tile_count and ledger.division.outcomes.is_answered(tile)
+      tile >= descent.tile_count and ledger.division.tile_outcomes.is_answered(tile)
     }) or every tile in ledger.division.tiling.tiles { not tile.is_divisible() })
 }
 

@@ -28,7 +28,7 @@ TooSteep is Shown {
 pub fn check(ledger: Ledger, limit: Steepness) fails TooSteep {
   proved require ledger.has_every_center()
 
-  best = reading(ledger, ledger.outcomes.best_id else return)
+  best = reading(ledger, ledger.outcomes.best_index else return)
   tiling = ledger.division.tiling
   noises = noise_by_axis(ledger, limit)
   for id, outcome in ledger.outcomes.all {
@@ -37,7 +37,7 @@ pub fn check(ledger: Ledger, limit: Steepness) fails TooSteep {
     here = reading(ledger, id)
     if ledger.tile_of(id) is some(tile)
         and tiling.parent(tile) is some(parent)
-        and ledger.division.outcomes.value(parent) is some(value) {
+        and ledger.division.tile_outcomes.value(parent) is some(value) {
       compare(here, Reading { point: tiling.tiles[parent].center(), value }, noises, limit)
     }
 
@@ -90,8 +90,8 @@ fn noise_in(a: F64, b: F64) -> F64 { noise * max(max(a.abs(), b.abs()), F64.smal
 
 // Returns the least that the function could be in the range, or none if no value is known.
 pub fn lower_bound(ledger: Ledger, limit: Steepness) -> F64? {
-  claim (result is none) == (ledger.outcomes.best_id is none)
-  claim if result is some(bound) and ledger.outcomes.best_id is some(id) {
+  claim (result is none) == (ledger.outcomes.best_index is none)
+  claim if result is some(bound) and ledger.outcomes.best_index is some(id) {
     ledger.outcomes.value(id) is some(best) and not (bound > best)
   }
 
@@ -101,8 +101,8 @@ pub fn lower_bound(ledger: Ledger, limit: Steepness) -> F64? {
     }
   }
 
-  best = ledger.value(try ledger.outcomes.best_id)
-  floor = lowest_floor(ledger.division.tiling, ledger.division.outcomes, limit)
+  best = ledger.value(try ledger.outcomes.best_index)
+  floor = lowest_floor(ledger.division.tiling, ledger.division.tile_outcomes, limit)
     else panic("the first value is always a center's")
 
   prove every point: List<F64> {
@@ -117,12 +117,12 @@ pub fn lower_bound(ledger: Ledger, limit: Steepness) -> F64? {
 
 // Returns the least that the function could be in any tile, or none if no value is known.
 fn lowest_floor(tiling: Tiling, outcomes: Outcomes, limit: Steepness) -> F64? {
-  claim (result is none) == (outcomes.best_id is none)
+  claim (result is none) == (outcomes.best_index is none)
   claim if result is some(bound) {
     every tile in tiling.tiles { is_supported(tiling, outcomes, limit, tile, bound) }
   }
 
-  best_id = try outcomes.best_id
+  best_id = try outcomes.best_index
   var lowest = F64.infinity()
   for id in 0..tiling.tiles.size {
     invariant if hypot_keeps_order() { not lowest.is_nan() }
@@ -250,7 +250,7 @@ proof fn floor_holds(ledger: Ledger, limit: Steepness, point: List<F64>, floor: 
 
   require hypot_keeps_order(), ledger.range().has(point)
   require every tile in ledger.division.tiling.tiles {
-    is_supported(ledger.division.tiling, ledger.division.outcomes, limit, tile, floor)
+    is_supported(ledger.division.tiling, ledger.division.tile_outcomes, limit, tile, floor)
   }
 
   claim holds_at(ledger, limit, point, floor)
