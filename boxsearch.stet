@@ -392,23 +392,23 @@ pub fn Search.boxes(self) -> List<Region> {
     result.count(box => box.has(point)) == if @covers(point) { 1 } else { 0 }
   }
 
-  List.filled_by(@ledger.division.tiling.tiles.size, id => @region(id))
+  List.filled_by(@ledger.division.tiling.tiles.size, tile_id => @region(tile_id))
 }
 
-fn Search.region(self, id: Size) -> Region {
-  require id < @ledger.division.tiling.tiles.size
+fn Search.region(self, tile_id: Size) -> Region {
+  require tile_id < @ledger.division.tiling.tiles.size
   claim every point: List<F64> {
-    result.has(point) == @ledger.division.tiling.tiles[id].has(point)
+    result.has(point) == @ledger.division.tiling.tiles[tile_id].has(point)
   }
 
-  tile = @ledger.division.tiling.tiles[id]
+  tile = @ledger.division.tiling.tiles[tile_id]
   spans = tile.sides.map(side => Span {
     low: side.low,
     high: side.high,
     includes_high: side.includes_high,
   })
 
-  Region { spans, center: tile.center(), value: @ledger.division.tile_outcomes.value(id) }
+  Region { spans, center: tile.center(), value: @ledger.division.tile_outcomes.value(tile_id) }
 }
 
 fn Search.sample(self, id: Size) -> Sample {

@@ -2,6 +2,10 @@
 //
 // A point is entered once, whoever needs it, and points are requested in the order of their ids.
 // The division only hears of the points that are its tiles' centers, so the others can't steer it.
+//
+// So there are two kinds of id, which differ once a descent has taken a step. Throughout the
+// package, an `id` is a point's, and that of its request, and a `tile_id` is a tile's. `center_ids`
+// and `tile_id_of` lead from each to the other.
 
 import ./division { Division }
 import ./outcomes { Outcomes }
@@ -15,7 +19,7 @@ pub type Ledger {
   pub readonly division: Division,
   pub readonly entries: List<Entry> = [],
   pub readonly outcomes: Outcomes = Outcomes(),
-  pub readonly center_ids: List<Size> = [],  // By tile. A center may have been entered as a step.
+  pub readonly center_ids: List<Size> = [],  // By tile id. A center may also be a step.
   step_ids: Map<List<u64>, Size> = Map(),
 }
   claim @division.tiling.range.has_all_edges()
@@ -23,7 +27,7 @@ pub type Ledger {
   // Each point can be looked up, and a lookup leads to the right one.
   claim every id, entry in @entries {
     match entry {
-      :center(tile) => @center_ids.get(tile) == id
+      :center(tile_id) => @center_ids.get(tile_id) == id
       :step(point) => @division.tiling.range.has(point) and @step_ids.get(key(point)) == id
     }
   }
@@ -31,10 +35,10 @@ pub type Ledger {
     @entries.get(id) is some(:step(point)) and key(point) == bits
   }
   // A tile has the answer that was given for its center, whoever asked.
-  claim every tile, id in @center_ids {
+  claim every tile_id, id in @center_ids {
     id < @entries.size
-      and @entries[id].point_in(@division.tiling) == @division.tiling.tiles[tile].point()
-      and identical(@division.tile_outcomes.all[tile], @outcomes.all.get(id) else :waiting)
+      and @entries[id].point_in(@division.tiling) == @division.tiling.tiles[tile_id].point()
+      and identical(@division.tile_outcomes.all[tile_id], @outcomes.all.get(id) else :waiting)
   }
   // No point is entered twice.
   claim every later in 0..@entries.size {
@@ -59,7 +63,7 @@ pub fn Ledger.point(self, id: Size) -> List<F64> {
   claim identical(result, @point_of(id)) and @range().has(result)
 
   match @entries[id] {
-    :center(tile) => @division.tiling.tiles[tile].center()
+    :center(tile_id) => @division.tiling.tiles[tile_id].center()
     :step(point) => point
   }
 }
@@ -96,14 +100,14 @@ fn Ledger.find_step(self, point: [F64]) -> Size? {
 }
 
 // Returns the tile that has this point as its center, if there is one.
-pub fn Ledger.tile_of(self, id: Size) -> Size? {
+pub fn Ledger.tile_id_of(self, id: Size) -> Size? {
   proved require @has_every_center()
-  claim if result is some(tile) { tile < @center_ids.size }
-  claim every tile, center_id in @center_ids { (result == tile) == (center_id == id) }
+  claim if result is some(tile_id) { tile_id < @center_ids.size }
+  claim every tile_id, center_id in @center_ids { (result == tile_id) == (center_id == id) }
 
   proof tiling.centers_are_distinct(@division.tiling)
   match @entries[id] {
-    :center(tile) => tile
+    :center(tile_id) => tile_id
     :step(point) => @division.tiling.find_center(point)
   }
 }
@@ -124,7 +128,7 @@ pub fn Ledger.record(edit self, id: Size, answer: F64?) {
   proved require @has_every_center()
   claim @continues(old self) and @has_every_center()
 
-  if @tile_of(id) is some(tile) { @division.record(tile, answer) }
+  if @tile_id_of(id) is some(tile_id) { @division.record(tile_id, answer) }
   @outcomes.record(id, answer)
 }
 
@@ -143,8 +147,9 @@ pub fn Ledger.enter_step(edit self, take point: List<F64>) -> Size {
 pub fn Ledger.divide(edit self) {
   proved require @has_every_center()
   claim @adds_centers_to(old self) and @has_every_center()
-  claim @held_back() > 0 or every tile: Size { not @division.can_split(tile) }
-  claim if (old self).held_back() == 0 and any tile: Size { (old @division).can_split(tile) } {
+  claim @held_back() > 0 or every tile_id: Size { not @division.can_split(tile_id) }
+  claim if (old self).held_back() == 0
+      and any tile_id: Size { (old @division).can_split(tile_id) } {
     @division.has_split_a_largest(old @division)
   } else {
     identical(@division.tiling, old @division.tiling) and identical(@entries, old @entries)
@@ -176,13 +181,13 @@ fn Ledger.enter_center(edit self) {
 
   proof tiling.centers_are_distinct(@division.tiling)
   earlier = @find_step(@division.tiling.tiles[@center_ids.size].center())
-  tile = @division.open()
+  tile_id = @division.open()
   if earlier is some(id) {
     @center_ids.push(id)
-    if @outcomes.is_answered(id) { @division.record(tile, @outcomes.value(id)) }
+    if @outcomes.is_answered(id) { @division.record(tile_id, @outcomes.value(id)) }
   } else {
     @center_ids.push(@entries.size)
-    @entries.push(:center(tile))
+    @entries.push(:center(tile_id))
   }
 }
 
@@ -235,7 +240,7 @@ pub spec fn Ledger.adds_steps_to(self, earlier: Ledger) -> Bool {
 
 spec fn Entry.point_in(self, tiling: Tiling) -> [F64] {
   match self {
-    :center(tile) => if tile < tiling.tiles.size { tiling.tiles[tile].point() } else { [] }
+    :center(tile_id) => if tile_id < tiling.tiles.size { tiling.tiles[tile_id].point() } else { [] }
     :step(point) => point
   }
 }
@@ -243,8 +248,8 @@ spec fn Entry.point_in(self, tiling: Tiling) -> [F64] {
 spec fn key(point: [F64]) -> [u64] { point.map(x => bits_of(x)) }
 
 pub proof fn centers_are_entered(ledger: Ledger) {
-  claim every tile, id in ledger.center_ids {
-    ledger.point_of(id) == ledger.division.tiling.tiles[tile].point()
-      and identical(ledger.outcomes.value(id), ledger.division.tile_outcomes.value(tile))
+  claim every tile_id, id in ledger.center_ids {
+    ledger.point_of(id) == ledger.division.tiling.tiles[tile_id].point()
+      and identical(ledger.outcomes.value(id), ledger.division.tile_outcomes.value(tile_id))
   }
 }

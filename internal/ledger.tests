@@ -20,7 +20,7 @@ test "a point is found whichever kind it is, even while it's held back" {
   expect ledger.find([9.0]) == 0 and ledger.find([15.0]) == 3
   expect ledger.find([each(0.0, -0.0)]) == step
   expect ledger.find([each(6.0, 9.5, 18.0)]) is none
-  expect ledger.tile_of(3) == 2 and ledger.tile_of(step) is none
+  expect ledger.tile_id_of(3) == 2 and ledger.tile_id_of(step) is none
 }
 
 test "a new tile shares a step's answer, even a failure or one that's late" {

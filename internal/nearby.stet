@@ -18,12 +18,12 @@ pub fn steps_by_tile(ledger: Ledger) -> StepsByTile {
     invariant every done in 0..id { is_listed(ledger, steps, done) }
 
     :step(point) = entry else continue
-    tiles = ledger.division.tiling.tiles_at(point)
-    for at, tile in tiles {
+    tile_ids = ledger.division.tiling.tiles_at(point)
+    for at, tile_id in tile_ids {
       invariant every done in 0..id { is_listed(ledger, steps, done) }
-      invariant every done in tiles[..at] { steps.get(done) is some(ids) and ids.has(id) }
+      invariant every done in tile_ids[..at] { steps.get(done) is some(ids) and ids.has(id) }
 
-      steps.get_or_insert(tile, []).push(id)
+      steps.get_or_insert(tile_id, []).push(id)
     }
   }
 
@@ -85,29 +85,29 @@ pub fn has_better_in(ledger: Ledger, steps: StepsByTile, id: Size, region: [(F64
 
   ledger.division.tiling.any_touching(
     region,
-    tile => has_better_in_tile(ledger, steps, tile, id, region),
+    tile_id => has_better_in_tile(ledger, steps, tile_id, id, region),
   )
 }
 
 fn has_better_in_tile(
   ledger: Ledger,
   steps: StepsByTile,
-  tile: Size,
+  tile_id: Size,
   id: Size,
   region: [(F64, F64)],
 ) -> Bool {
-  require tile < ledger.center_ids.size, region.size == ledger.range().sides.size
+  require tile_id < ledger.center_ids.size, region.size == ledger.range().sides.size
   claim never panics
   claim result or every other: Size {
-    not (holds(ledger, steps, tile, other) and is_rival(ledger, other, id, region))
+    not (holds(ledger, steps, tile_id, other) and is_rival(ledger, other, id, region))
   }
 
   claim if result {
     any other: Size { ledger.outcomes.is_better(other, id) }
   }
 
-  if is_better_in(ledger, ledger.center_ids[tile], id, region) { return true }
-  others = steps.get(tile) else return false
+  if is_better_in(ledger, ledger.center_ids[tile_id], id, region) { return true }
+  others = steps.get(tile_id) else return false
   others.any(other => is_better_in(ledger, other, id, region))
 }
 
@@ -186,19 +186,19 @@ pub spec fn lists_all(ledger: Ledger, steps: StepsByTile) -> Bool {
 
 spec fn is_listed(ledger: Ledger, steps: StepsByTile, id: Size) -> Bool {
   if ledger.entries.get(id) is some(:step(point)) {
-    every at, tile in ledger.division.tiling.tiles {
-      if tile.has(point) { steps.get(at) is some(ids) and ids.has(id) }
+    every tile_id, tile in ledger.division.tiling.tiles {
+      if tile.has(point) { steps.get(tile_id) is some(ids) and ids.has(id) }
     }
   }
 }
 
-spec fn holds(ledger: Ledger, steps: StepsByTile, tile: Size, id: Size) -> Bool {
-  ledger.center_ids.get(tile) == id or (steps.get(tile) is some(ids) and ids.has(id))
+spec fn holds(ledger: Ledger, steps: StepsByTile, tile_id: Size, id: Size) -> Bool {
+  ledger.center_ids.get(tile_id) == id or (steps.get(tile_id) is some(ids) and ids.has(id))
 }
 
 spec fn can_be_found(ledger: Ledger, steps: StepsByTile, id: Size, region: [(F64, F64)]) -> Bool {
-  any at, tile in ledger.division.tiling.tiles {
-    tile.meets(region) and holds(ledger, steps, at, id)
+  any tile_id, tile in ledger.division.tiling.tiles {
+    tile.meets(region) and holds(ledger, steps, tile_id, id)
   }
 }
 

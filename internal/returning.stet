@@ -67,7 +67,8 @@ pub fn find(
     .filter(id => unlisted.has_one_close_or_level(ledger, id, separation))
 }
 
-// How far the boxes have got. They're finished once all are answered and none can be cut.
+// How far the boxes have got, by tile id. They're finished once all are answered and none can be
+// cut.
 type BoxProgress { newest_answered: Size?, is_finished: Bool }
 
 fn BoxProgress.new(ledger: Ledger) -> BoxProgress {
@@ -75,11 +76,11 @@ fn BoxProgress.new(ledger: Ledger) -> BoxProgress {
     if result.has_box_after(descent) { has_later_box(ledger, descent) }
   }
 
-  outcomes = ledger.division.tile_outcomes.all
+  tile_outcomes = ledger.division.tile_outcomes.all
   BoxProgress {
-    newest_answered: outcomes.find_last_where(outcome => outcome is not :waiting),
+    newest_answered: tile_outcomes.find_last_where(outcome => outcome is not :waiting),
     is_finished: ledger.division.tiling.tiles.all(tile => tile.divisible_axes().is_empty())
-      and outcomes.all(outcome => outcome is not :waiting),
+      and tile_outcomes.all(outcome => outcome is not :waiting),
   }
 }
 
@@ -87,7 +88,7 @@ fn BoxProgress.new(ledger: Ledger) -> BoxProgress {
 // waiting for one would lose the dip.
 fn BoxProgress.has_box_after(self, descent: Descent) -> Bool {
   not descent.is_going()
-    and (@is_finished or (@newest_answered is some(tile) and tile >= descent.tile_count))
+    and (@is_finished or (@newest_answered is some(tile_id) and tile_id >= descent.tile_count))
 }
 
 // The boxes' dips that aren't listed, because they were left or a better point is close. Of those
@@ -123,8 +124,8 @@ fn UnlistedDips.has_one_close_or_level(self, ledger: Ledger, id: Size, separatio
   }
 
   region = surroundings(ledger.point(id), ledger.range(), separation)
-  ledger.division.tiling.any_touching(region, tile => {
-    dip = ledger.center_ids[tile]
+  ledger.division.tiling.any_touching(region, tile_id => {
+    dip = ledger.center_ids[tile_id]
     @ids.has(dip) and is_in(ledger.point(dip), region)
   })
 }
@@ -147,7 +148,7 @@ fn box_length_around(ledger: Ledger, id: Size) -> List<(F64, F64)> {
 
   tiling = ledger.division.tiling
   point = ledger.point(id)
-  lengths = tiling.lengths_at(point, tile => ledger.division.tile_outcomes.is_answered(tile))
+  lengths = tiling.lengths_at(point, tile_id => ledger.division.tile_outcomes.is_answered(tile_id))
   region_around(point, ledger.range(), lengths)
 }
 
@@ -168,8 +169,8 @@ spec fn has_box_since_left(ledger: Ledger, descents: [Descent], id: Size) -> Boo
 
 spec fn has_later_box(ledger: Ledger, descent: Descent) -> Bool {
   not descent.is_going()
-    and ((any tile: Size {
-      tile >= descent.tile_count and ledger.division.tile_outcomes.is_answered(tile)
+    and ((any tile_id: Size {
+      tile_id >= descent.tile_count and ledger.division.tile_outcomes.is_answered(tile_id)
     }) or every tile in ledger.division.tiling.tiles { not tile.is_divisible() })
 }
 

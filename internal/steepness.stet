@@ -35,8 +35,8 @@ pub fn check(ledger: Ledger, limit: Steepness) fails TooSteep {
     if outcome is not :value(_) { continue }
 
     here = reading(ledger, id)
-    if ledger.tile_of(id) is some(tile)
-        and tiling.parent(tile) is some(parent)
+    if ledger.tile_id_of(id) is some(tile_id)
+        and tiling.parent(tile_id) is some(parent)
         and ledger.division.tile_outcomes.value(parent) is some(value) {
       compare(here, Reading { point: tiling.tiles[parent].center(), value }, noises, limit)
     }
@@ -116,34 +116,34 @@ pub fn lower_bound(ledger: Ledger, limit: Steepness) -> F64? {
 }
 
 // Returns the least that the function could be in any tile, or none if no value is known.
-fn lowest_floor(tiling: Tiling, outcomes: Outcomes, limit: Steepness) -> F64? {
-  claim (result is none) == (outcomes.best_index is none)
+fn lowest_floor(tiling: Tiling, tile_outcomes: Outcomes, limit: Steepness) -> F64? {
+  claim (result is none) == (tile_outcomes.best_index is none)
   claim if result is some(bound) {
-    every tile in tiling.tiles { is_supported(tiling, outcomes, limit, tile, bound) }
+    every tile in tiling.tiles { is_supported(tiling, tile_outcomes, limit, tile, bound) }
   }
 
-  best_id = try outcomes.best_index
+  best_tile_id = try tile_outcomes.best_index
   var lowest = F64.infinity()
-  for id in 0..tiling.tiles.size {
+  for tile_id in 0..tiling.tiles.size {
     invariant if hypot_keeps_order() { not lowest.is_nan() }
-    invariant every done in 0..id {
-      is_supported(tiling, outcomes, limit, tiling.tiles[done], lowest)
+    invariant every done in 0..tile_id {
+      is_supported(tiling, tile_outcomes, limit, tiling.tiles[done], lowest)
     }
 
     var floor = -F64.infinity()
-    for witness in [Size(id), best_id] {
-      floor = max(floor, floor_from(tiling, outcomes, witness, id, limit))
+    for witness in [Size(tile_id), best_tile_id] {
+      floor = max(floor, floor_from(tiling, tile_outcomes, witness, tile_id, limit))
     }
 
-    prove is_supported(tiling, outcomes, limit, tiling.tiles[id], floor)
+    prove is_supported(tiling, tile_outcomes, limit, tiling.tiles[tile_id], floor)
 
     // A tile with no value may still hold the minimum, so it relies on the values around it. There
     // can be thousands, so this stops once one shows that the tile doesn't decide the answer.
-    if floor < lowest and outcomes.value(id) is none {
-      _ = any_around(tiling, id, witness => {
-        invariant is_supported(tiling, outcomes, limit, tiling.tiles[id], floor)
+    if floor < lowest and tile_outcomes.value(tile_id) is none {
+      _ = any_around(tiling, tile_id, witness => {
+        invariant is_supported(tiling, tile_outcomes, limit, tiling.tiles[tile_id], floor)
 
-        floor = max(floor, floor_from(tiling, outcomes, witness, id, limit))
+        floor = max(floor, floor_from(tiling, tile_outcomes, witness, tile_id, limit))
         floor >= lowest
       })
     }
@@ -157,21 +157,21 @@ fn lowest_floor(tiling: Tiling, outcomes: Outcomes, limit: Steepness) -> F64? {
 // Returns the least that the function could be in a tile, going by its value at one point.
 fn floor_from(
   tiling: Tiling,
-  outcomes: Outcomes,
+  tile_outcomes: Outcomes,
   witness: Size,
-  id: Size,
+  tile_id: Size,
   limit: Steepness,
 ) -> F64 {
-  require id < tiling.tiles.size
-  claim if outcomes.value(witness) is some(value) {
-    is_floor(result, tiling.tiles[id], tiling.tiles[witness], value, limit)
+  require tile_id < tiling.tiles.size
+  claim if tile_outcomes.value(witness) is some(value) {
+    is_floor(result, tiling.tiles[tile_id], tiling.tiles[witness], value, limit)
   } else {
     result == -F64.infinity()
   }
 
-  value = outcomes.value(witness) else return -F64.infinity()
-  prove tiling.tiles[id].has(tiling.tiles[id].point())
-  after_falling(value, limit, to_farthest_corner(tiling.tiles[witness], tiling.tiles[id]))
+  value = tile_outcomes.value(witness) else return -F64.infinity()
+  prove tiling.tiles[tile_id].has(tiling.tiles[tile_id].point())
+  after_falling(value, limit, to_farthest_corner(tiling.tiles[witness], tiling.tiles[tile_id]))
 }
 
 // Returns the least that a value could fall to within some distance, rounded down.
@@ -195,14 +195,14 @@ fn after_falling(value: F64, limit: Steepness, distance: F64) -> F64 {
 }
 
 // Whether one of a tile's ancestors, or a tile that touches it, passes a test.
-fn any_around(tiling: Tiling, id: Size, matches: fn(Size) -> Bool) -> Bool {
-  var child = id
+fn any_around(tiling: Tiling, tile_id: Size, matches: fn(Size) -> Bool) -> Bool {
+  var child = tile_id
   while tiling.parent(child) is some(parent) {
     if matches(parent) { return true }
     child = parent
   }
 
-  tiling.any_touching(tiling.tiles[id].edges(), matches)
+  tiling.any_touching(tiling.tiles[tile_id].edges(), matches)
 }
 
 // The claims above are written in these terms.
@@ -227,13 +227,14 @@ spec fn is_floor(floor: F64, tile: Tile, witness: Tile, value: F64, limit: Steep
 // Whether some value that was reported does that.
 spec fn is_supported(
   tiling: Tiling,
-  outcomes: Outcomes,
+  tile_outcomes: Outcomes,
   limit: Steepness,
   tile: Tile,
   floor: F64,
 ) -> Bool {
-  any id, witness in tiling.tiles {
-    outcomes.all.get(id) is some(:value(value)) and is_floor(floor, tile, witness, value, limit)
+  any tile_id, witness in tiling.tiles {
+    tile_outcomes.all.get(tile_id) is some(:value(value))
+      and is_floor(floor, tile, witness, value, limit)
   }
 }
 
@@ -257,12 +258,12 @@ proof fn floor_holds(ledger: Ledger, limit: Steepness, point: List<F64>, floor: 
 
   has_no_gap(tiling)
   centers_are_entered(ledger)
-  prove every tile, id in ledger.center_ids {
+  prove every tile_id, id in ledger.center_ids {
     identical(
       distance_between(ledger.point_of(id), point),
-      distance_between(tiling.tiles[tile].point(), point),
+      distance_between(tiling.tiles[tile_id].point(), point),
     )
   } by {
-    equal_points_are_as_far(ledger.point_of(id), tiling.tiles[tile].point(), point)
+    equal_points_are_as_far(ledger.point_of(id), tiling.tiles[tile_id].point(), point)
   }
 }
