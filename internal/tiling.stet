@@ -264,42 +264,55 @@ fn Tiling.all_touching(self, region: [(F64, F64)], skipped: Size?) -> List<Size>
     if skipped != id and tile.meets(region) { result.has(id) }
   }
 
-  var found = List<Size>(), waiting: List<Size> = [0]
-  spec var visited = List<Size>()
-  while waiting.pop() is some(other) {
-    invariant @has_missed_none(region, visited, waiting)
-    invariant every done in visited {
-      done < @tiles.size and if skipped != done and @tiles[done].meets(region) { found.has(done) }
-    }
-
-    decreases @weight_of(waiting)
-
-    if @visit(other, region, edit waiting) and skipped != other { found.push(other) }
-    spec visited = visited + [other]
-  }
-
-  proof all_are_visited(self, region, visited, @tiles.size)
-  found
+  @search(region, id => if skipped == id { :pass } else { :keep }) else panic("nothing stops it")
 }
 
 // Whether a tile that touches or overlaps a region passes a test. The region has to meet the range.
 pub fn Tiling.any_touching(self, region: [(F64, F64)], matches: fn(Size) -> Bool) -> Bool {
   claim result or every id, tile in @tiles { not (tile.meets(region) and matches(id)) }
 
-  var waiting: List<Size> = [0]
+  @search(region, id => if matches(id) { :stop } else { :pass }) is none
+}
+
+type Verdict = keep | pass | stop
+
+// Goes through the tiles that touch or overlap a region. Returns those that were kept, or none if
+// it was stopped.
+fn Tiling.search(self, region: [(F64, F64)], judge: fn(Size) -> Verdict) -> List<Size>? {
+  claim if result is some(kept) {
+    every id, tile in @tiles {
+      if tile.meets(region) { is_heeded(judge(id), id, kept) }
+    }
+  }
+
+  var kept = List<Size>(), waiting: List<Size> = [0]
   spec var visited = List<Size>()
   while waiting.pop() is some(id) {
     invariant @has_missed_none(region, visited, waiting)
     invariant every done in visited {
-      done < @tiles.size and not (@tiles[done].meets(region) and matches(done))
+      done < @tiles.size and if @tiles[done].meets(region) { is_heeded(judge(done), done, kept) }
     }
 
-    if @visit(id, region, edit waiting) and matches(id) { return true }
+    decreases @weight_of(waiting)
+
+    if @visit(id, region, edit waiting) {
+      match judge(id) {
+        :keep => kept.push(id)
+        :pass => {}
+        :stop => return none
+      }
+    }
+
     spec visited = visited + [id]
   }
 
   proof all_are_visited(self, region, visited, @tiles.size)
-  false
+  kept
+}
+
+// Whether a search that hasn't stopped has done as a verdict says.
+spec fn is_heeded(verdict: Verdict, id: Size, kept: [Size]) -> Bool {
+  verdict is :pass or (verdict is :keep and kept.has(id))
 }
 
 // One step of a search for a region. Given a tile that met it before its cuts, this returns whether
