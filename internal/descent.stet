@@ -37,7 +37,7 @@ pub fn Descent.new(ledger: Ledger, start: Size, tolerance: F64, allowance: Size)
     and identical(result.tolerance, tolerance)
     and result.allowance == allowance
 
-  size = share_of_box * ledger.division.tiling.scale_at(ledger.point(start))
+  size = share_of_box * ledger.division.tiling.longest_side_at(ledger.point(start))
   walk = Walk(ledger, start, size, tolerance, :hold_first)
   var descent = Descent {
     start,

@@ -103,9 +103,10 @@ spec fn Cut.keeps(self, tile: Tile) -> Bool {
   tile.sides.get(@axis) is some(side) and @low <= side.low and side.high <= @high
 }
 
-spec fn Cut.cuts_off(self, id: Int, tile: Tile) -> Bool {
+spec fn Cut.cuts_off(self, tile_id: Int, tile: Tile) -> Bool {
   tile.sides.get(@axis) is some(side)
-    and ((id == @lower_id and side.high <= @low) or (id == @lower_id + 1 and @high <= side.low))
+    and ((tile_id == @lower_id and side.high <= @low)
+      or (tile_id == @lower_id + 1 and @high <= side.low))
 }
 
 // Where a tile came from, and what has been cut from it since, oldest first. Together these make a
@@ -120,8 +121,8 @@ spec fn History.leads_to(self, child: Int, tile: Tile) -> Bool {
 }
 
 // The id that follows a tile's own, and those of the children from its first few cuts.
-spec fn History.first_id_after(self, id: Int, cut_count: Int) -> Int {
-  if @cuts.get(cut_count - 1) is some(cut) { cut.lower_id + 2 } else { id + 1 }
+spec fn History.first_id_after(self, tile_id: Int, cut_count: Int) -> Int {
+  if @cuts.get(cut_count - 1) is some(cut) { cut.lower_id + 2 } else { tile_id + 1 }
 }
 
 // A tile's id is its position in `tiles`. It keeps its id and its center when it's split.
@@ -135,20 +136,21 @@ pub type Tiling {
   }
   // The search tree agrees with the tiles.
   claim @histories.size == @tiles.size
-  claim every id, history in @histories {
-    @tiles[id].is_inside(history.uncut) and every cut in history.cuts { cut.keeps(@tiles[id]) }
+  claim every tile_id, history in @histories {
+    @tiles[tile_id].is_inside(history.uncut)
+      and every cut in history.cuts { cut.keeps(@tiles[tile_id]) }
   }
-  claim every id, history in @histories {
+  claim every tile_id, history in @histories {
     if history.parent is some(parent) {
-      parent < id and @histories[parent].leads_to(id, history.uncut)
+      parent < tile_id and @histories[parent].leads_to(tile_id, history.uncut)
     } else {
-      id == 0
+      tile_id == 0
     }
   }
   // A tile's children come after it, in the order of its cuts.
-  claim every id, history in @histories {
+  claim every tile_id, history in @histories {
     every at, cut in history.cuts {
-      history.first_id_after(id, at) <= cut.lower_id and cut.lower_id + 2 <= @tiles.size
+      history.first_id_after(tile_id, at) <= cut.lower_id and cut.lower_id + 2 <= @tiles.size
     }
   }
 
@@ -160,51 +162,52 @@ pub fn Tiling.new(range: Tile) -> Tiling {
 
 // Cuts a tile in three across one of its divisible axes. It becomes the middle third, and the other
 // two are added.
-pub fn Tiling.split(edit self, id: Size, axis: Size) {
-  require id < @tiles.size, axis < @tiles[id].sides.size
+pub fn Tiling.split(edit self, tile_id: Size, axis: Size) {
+  require tile_id < @tiles.size, axis < @tiles[tile_id].sides.size
   claim identical(@range, old @range) and @tiles.size == old @tiles.size + 2
   claim every other in 0..old @tiles.size {
     identical(@tiles[other].point(), (old @tiles)[other].point())
   }
 
   claim every other in 0..old @tiles.size {
-    identical(@tiles[other], (old @tiles)[other]) == (other != id)
+    identical(@tiles[other], (old @tiles)[other]) == (other != tile_id)
   }
 
-  claim @tiles[id].is_inside((old @tiles)[id]) and not (old @tiles)[id].is_inside(@tiles[id])
+  claim @tiles[tile_id].is_inside((old @tiles)[tile_id])
+    and not (old @tiles)[tile_id].is_inside(@tiles[tile_id])
 
-  thirds = @tiles[id].sides[axis].thirds() else panic("only a side with room is split")
+  thirds = @tiles[tile_id].sides[axis].thirds() else panic("only a side with room is split")
   cut = Cut { axis, low: thirds.middle.low, high: thirds.middle.high, lower_id: @tiles.size }
-  lower = @tiles[id].with_side(axis, thirds.lower)
-  upper = @tiles[id].with_side(axis, thirds.upper)
+  lower = @tiles[tile_id].with_side(axis, thirds.lower)
+  upper = @tiles[tile_id].with_side(axis, thirds.upper)
 
-  @histories[id].cuts.push(cut)
-  @histories.push(History { parent: id, uncut: proof_only(lower) })
-  @histories.push(History { parent: id, uncut: proof_only(upper) })
-  prove @histories[id].leads_to(cut.lower_id, lower)
-  prove @histories[id].leads_to(cut.lower_id + 1, upper)
+  @histories[tile_id].cuts.push(cut)
+  @histories.push(History { parent: tile_id, uncut: proof_only(lower) })
+  @histories.push(History { parent: tile_id, uncut: proof_only(upper) })
+  prove @histories[tile_id].leads_to(cut.lower_id, lower)
+  prove @histories[tile_id].leads_to(cut.lower_id + 1, upper)
 
-  @tiles[id].sides[axis] = thirds.middle
+  @tiles[tile_id].sides[axis] = thirds.middle
   @tiles.push(lower)
   @tiles.push(upper)
 }
 
 // Returns the tile that this one was cut from.
-pub fn Tiling.parent(self, id: Size) -> Size? { @histories[id].parent }
+pub fn Tiling.parent(self, tile_id: Size) -> Size? { @histories[tile_id].parent }
 
 // Returns the other tiles that touch this one, if only at a corner.
-pub fn Tiling.neighbors(self, id: Size) -> List<Size> {
+pub fn Tiling.neighbors(self, tile_id: Size) -> List<Size> {
   claim every other, tile in @tiles {
-    if other != id and tile.touches(@tiles[id]) { result.has(other) }
+    if other != tile_id and tile.touches(@tiles[tile_id]) { result.has(other) }
   }
 
-  @all_touching(@tiles[id].edges(), id)
+  @all_touching(@tiles[tile_id].edges(), tile_id)
 }
 
 // Returns the tile that has this point of the range, and any others whose edges it's on.
 pub fn Tiling.tiles_at(self, point: [F64]) -> List<Size> {
-  claim every id, tile in @tiles {
-    if tile.has(point) { result.has(id) }
+  claim every tile_id, tile in @tiles {
+    if tile.has(point) { result.has(tile_id) }
   }
 
   @all_touching(point.map(x => (x, x)), none)
@@ -212,14 +215,14 @@ pub fn Tiling.tiles_at(self, point: [F64]) -> List<Size> {
 
 // Returns the tile whose center is this point of the range, if there is one.
 pub fn Tiling.find_center(self, point: [F64]) -> Size? {
-  claim if result is some(id) {
-    id < @tiles.size and @tiles[id].point() == point
+  claim if result is some(tile_id) {
+    tile_id < @tiles.size and @tiles[tile_id].point() == point
   } else {
     every tile in @tiles { tile.point() != point }
   }
 
-  for id in @tiles_at(point) {
-    if @tiles[id].center() == point { return id }
+  for tile_id in @tiles_at(point) {
+    if @tiles[tile_id].center() == point { return tile_id }
   }
 
   none
@@ -227,11 +230,11 @@ pub fn Tiling.find_center(self, point: [F64]) -> Size? {
 
 // Returns how coarse the tiling is at a point of the range: the longest side that can be cut there,
 // as a fraction of the range's.
-pub fn Tiling.scale_at(self, point: [F64]) -> F64 {
+pub fn Tiling.longest_side_at(self, point: [F64]) -> F64 {
   var longest = 0.0
-  for id in @tiles_at(point) {
-    for axis in @tiles[id].divisible_axes() {
-      longest = max(longest, F64(3).powi(-@tiles[id].sides[axis].depth))
+  for tile_id in @tiles_at(point) {
+    for axis in @tiles[tile_id].divisible_axes() {
+      longest = max(longest, F64(3).powi(-@tiles[tile_id].sides[axis].depth))
     }
   }
 
@@ -241,8 +244,8 @@ pub fn Tiling.scale_at(self, point: [F64]) -> F64 {
 // Returns the lengths of the sides of the tile that has a point of the range, as fractions of the
 // range's. A cut isn't counted, and nor is any after it, unless both of its new tiles are known.
 pub fn Tiling.lengths_at(self, point: [F64], is_known: fn(Size) -> Bool) -> List<F64> {
-  var lengths = List.filled(point.size, 1.0), id = 0, at = 0
-  while @histories[id].cuts.get(at) is some(cut)
+  var lengths = List.filled(point.size, 1.0), tile_id = 0, at = 0
+  while @histories[tile_id].cuts.get(at) is some(cut)
       and is_known(cut.lower_id)
       and is_known(cut.lower_id + 1) {
     lengths[cut.axis] /= 3.0
@@ -250,7 +253,7 @@ pub fn Tiling.lengths_at(self, point: [F64], is_known: fn(Size) -> Bool) -> List
     if cut.low <= x < cut.high {
       at += 1
     } else {
-      id = cut.lower_id + if x < cut.low { 0 } else { 1 }
+      tile_id = cut.lower_id + if x < cut.low { 0 } else { 1 }
       at = 0
     }
   }
@@ -260,18 +263,19 @@ pub fn Tiling.lengths_at(self, point: [F64], is_known: fn(Size) -> Bool) -> List
 
 // Returns the tiles that touch or overlap a region, apart from one. It has to meet the range.
 fn Tiling.all_touching(self, region: [(F64, F64)], skipped: Size?) -> List<Size> {
-  claim every id, tile in @tiles {
-    if skipped != id and tile.meets(region) { result.has(id) }
+  claim every tile_id, tile in @tiles {
+    if skipped != tile_id and tile.meets(region) { result.has(tile_id) }
   }
 
-  @search(region, id => if skipped == id { :pass } else { :keep }) else panic("nothing stops it")
+  @search(region, tile_id => if skipped == tile_id { :pass } else { :keep })
+    else panic("nothing stops it")
 }
 
 // Whether a tile that touches or overlaps a region passes a test. The region has to meet the range.
 pub fn Tiling.any_touching(self, region: [(F64, F64)], matches: fn(Size) -> Bool) -> Bool {
-  claim result or every id, tile in @tiles { not (tile.meets(region) and matches(id)) }
+  claim result or every tile_id, tile in @tiles { not (tile.meets(region) and matches(tile_id)) }
 
-  @search(region, id => if matches(id) { :stop } else { :pass }) is none
+  @search(region, tile_id => if matches(tile_id) { :stop } else { :pass }) is none
 }
 
 type Verdict = keep | pass | stop
@@ -280,14 +284,14 @@ type Verdict = keep | pass | stop
 // it was stopped.
 fn Tiling.search(self, region: [(F64, F64)], judge: fn(Size) -> Verdict) -> List<Size>? {
   claim if result is some(kept) {
-    every id, tile in @tiles {
-      if tile.meets(region) { is_heeded(judge(id), id, kept) }
+    every tile_id, tile in @tiles {
+      if tile.meets(region) { is_heeded(judge(tile_id), tile_id, kept) }
     }
   }
 
   var kept = List<Size>(), waiting: List<Size> = [0]
   spec var visited = List<Size>()
-  while waiting.pop() is some(id) {
+  while waiting.pop() is some(tile_id) {
     invariant @has_missed_none(region, visited, waiting)
     invariant every done in visited {
       done < @tiles.size and if @tiles[done].meets(region) { is_heeded(judge(done), done, kept) }
@@ -295,15 +299,15 @@ fn Tiling.search(self, region: [(F64, F64)], judge: fn(Size) -> Verdict) -> List
 
     decreases @weight_of(waiting)
 
-    if @visit(id, region, edit waiting) {
-      match judge(id) {
-        :keep => kept.push(id)
+    if @visit(tile_id, region, edit waiting) {
+      match judge(tile_id) {
+        :keep => kept.push(tile_id)
         :pass => {}
         :stop => return none
       }
     }
 
-    spec visited = visited + [id]
+    spec visited = visited + [tile_id]
   }
 
   proof all_are_visited(self, region, visited, @tiles.size)
@@ -311,37 +315,38 @@ fn Tiling.search(self, region: [(F64, F64)], judge: fn(Size) -> Verdict) -> List
 }
 
 // Whether a search that hasn't stopped has done as a verdict says.
-spec fn is_heeded(verdict: Verdict, id: Size, kept: [Size]) -> Bool {
-  verdict is :pass or (verdict is :keep and kept.has(id))
+spec fn is_heeded(verdict: Verdict, tile_id: Size, kept: [Size]) -> Bool {
+  verdict is :pass or (verdict is :keep and kept.has(tile_id))
 }
 
 // One step of a search for a region. Given a tile that met it before its cuts, this returns whether
 // it still does, and adds the children that did to `waiting`.
-fn Tiling.visit(self, id: Size, region: [(F64, F64)], edit waiting: List<Size>) -> Bool {
-  require id < @tiles.size
-  claim if @tiles[id].meets(region) { result }
-  claim @weight_of(waiting) < @weight_of(old waiting) + weight(@tiles.size - id)
+fn Tiling.visit(self, tile_id: Size, region: [(F64, F64)], edit waiting: List<Size>) -> Bool {
+  require tile_id < @tiles.size
+  claim if @tiles[tile_id].meets(region) { result }
+  claim @weight_of(waiting) < @weight_of(old waiting) + weight(@tiles.size - tile_id)
   claim every other in old waiting { waiting.has(other) }
   claim every child, history in @histories {
-    if history.parent == id and history.uncut.meets(region) { waiting.has(child) }
+    if history.parent == tile_id and history.uncut.meets(region) { waiting.has(child) }
   }
 
-  for at, cut in @histories[id].cuts {
+  for at, cut in @histories[tile_id].cuts {
     invariant every done in 0..at {
       every child, history in @histories {
-        if @histories[id].cuts[done].cuts_off(child, history.uncut)
+        if @histories[tile_id].cuts[done].cuts_off(child, history.uncut)
             and history.uncut.meets(region) {
           waiting.has(child)
         }
       }
     }
 
-    invariant @weight_of(waiting) + 2 * weight(@tiles.size - @histories[id].first_id_after(id, at))
-      <= @weight_of(old waiting) + weight(@tiles.size - id)
+    invariant @weight_of(waiting)
+        + 2 * weight(@tiles.size - @histories[tile_id].first_id_after(tile_id, at))
+      <= @weight_of(old waiting) + weight(@tiles.size - tile_id)
 
     proof weight_grows(
       @tiles.size - cut.lower_id,
-      @tiles.size - @histories[id].first_id_after(id, at),
+      @tiles.size - @histories[tile_id].first_id_after(tile_id, at),
     )
     (low, high) = region[cut.axis]
     if low <= cut.low { waiting.push(cut.lower_id) }
@@ -353,7 +358,9 @@ fn Tiling.visit(self, id: Size, region: [(F64, F64)], edit waiting: List<Size>) 
 }
 
 // A search ends, since a tile outweighs all the later ones together.
-spec fn Tiling.weight_of(self, ids: [Size]) -> Int { ids.sum(id => weight(@tiles.size - id)) }
+spec fn Tiling.weight_of(self, ids: [Size]) -> Int {
+  ids.sum(tile_id => weight(@tiles.size - tile_id))
+}
 
 spec fn weight(from_end: Int) -> Int {
   claim result >= 1
@@ -376,10 +383,10 @@ spec fn Tiling.has_missed_none(
   visited: [Size],
   waiting: [Size],
 ) -> Bool {
-  every id, history in @histories {
+  every tile_id, history in @histories {
     if history.uncut.meets(region)
-        and (id == 0 or (history.parent is some(parent) and visited.has(parent))) {
-      visited.has(id) or waiting.has(id)
+        and (tile_id == 0 or (history.parent is some(parent) and visited.has(parent))) {
+      visited.has(tile_id) or waiting.has(tile_id)
     }
   }
 }
@@ -387,8 +394,8 @@ spec fn Tiling.has_missed_none(
 // A tile is inside what its parent began as, and parents come first.
 proof fn all_are_visited(tiling: Tiling, region: [(F64, F64)], visited: [Size], count: Size) {
   require count <= tiling.tiles.size, tiling.has_missed_none(region, visited, [])
-  claim every id in 0..count {
-    if tiling.histories[id].uncut.meets(region) { visited.has(id) }
+  claim every tile_id in 0..count {
+    if tiling.histories[tile_id].uncut.meets(region) { visited.has(tile_id) }
   }
 
   if count > 0 { all_are_visited(tiling, region, visited, count - 1) }

@@ -39,13 +39,13 @@ test "neighbors are those that comparing every pair finds" (splits: List<(u8, u8
   sides: List<Side> = [Side.whole(0.0, 1.0), Side.whole(-5.0, 0.1), Side.whole(1e6, 1e9)]
   var tiling = Tiling(Tile { sides })
   for (pick, axis) in splits {
-    id = Int(pick) % tiling.tiles.size
-    if tiling.tiles[id].divisible_axes().has(axis % 3) { tiling.split(id, axis % 3) }
+    tile_id = Int(pick) % tiling.tiles.size
+    if tiling.tiles[tile_id].divisible_axes().has(axis % 3) { tiling.split(tile_id, axis % 3) }
   }
 
-  ids = List.filled_by(tiling.tiles.size, id => Size(id))
-  for id, tile in tiling.tiles {
-    expect tiling.neighbors(id).sorted()
-      == ids.filter(other => other != id and touch(tile, tiling.tiles[other]))
+  tile_ids = List.filled_by(tiling.tiles.size, tile_id => Size(tile_id))
+  for tile_id, tile in tiling.tiles {
+    expect tiling.neighbors(tile_id).sorted()
+      == tile_ids.filter(other => other != tile_id and touch(tile, tiling.tiles[other]))
   }
 }
