@@ -4,9 +4,6 @@ import ./ledger { Ledger }
 import ./side { Side }
 import ./tiling { Tile, has_no_gap }
 
-// Lengthens a reach by more than rounding can have taken from it. A reach of 0 stays 0.
-const margin = 1.0 + 4.0 * F64.epsilon()
-
 // The ids of the descents' steps in each tile, so that a search of the tiling finds them too.
 pub type StepsByTile = Map<Size, List<Size>>
 
@@ -132,32 +129,8 @@ pub fn surroundings(point: [F64], range: Tile, separation: F64) -> List<(F64, F6
 pub fn region_around(point: [F64], range: Tile, fractions: [F64]) -> List<(F64, F64)> {
   List.filled_by(
     range.sides.size,
-    axis => stretch_around(point[axis], range.sides[axis], fractions[axis]),
+    axis => range.sides[axis].stretch_around(point[axis], fractions[axis]),
   )
-}
-
-fn stretch_around(center: F64, whole: Side, separation: F64) -> (F64, F64) {
-  if whole.scale is :log {
-    return (whole.shifted_by_ratio(center, -separation), whole.shifted_by_ratio(center, separation))
-  }
-
-  width = whole.high - whole.low
-  half_reach = separation * (whole.high / 2.0 - whole.low / 2.0)
-  reach = if width.is_finite() { separation * width } else { 2.0 * half_reach }
-  if reach.is_finite() { return widened(center, reach) }
-
-  // A reach that overflows may still end inside the range.
-  (low, high) = widened(center / 2.0, half_reach)
-  (2.0 * low, 2.0 * high)
-}
-
-// The sums need no margin of their own, since rounding never takes one past a float.
-fn widened(center: F64, reach: F64) -> (F64, F64) {
-  claim if center.is_finite() and reach.is_finite() and reach >= 0.0 {
-    result.0 <= center - reach and center + reach <= result.1
-  }
-
-  (center - margin * reach, center + margin * reach)
 }
 
 pub fn is_in(point: [F64], region: [(F64, F64)]) -> Bool {

@@ -21,9 +21,9 @@ test "a point that's within the separation in exact arithmetic is close" {
       separation = F64(Int(steps)) / F64(1 << 53)
 
       (center, x) = (F64(from) * unit, F64(to) * unit)
-      expect is_in([x], [stretch_around(center, whole, separation)])
+      expect is_in([x], [whole.stretch_around(center, separation)])
       if separation > 0.01 and width > 1 << 58 {
-        expect not is_in([x], [stretch_around(center, whole, separation - 1e-14)])
+        expect not is_in([x], [whole.stretch_around(center, separation - 1e-14)])
       }
     }
   }
@@ -32,5 +32,5 @@ test "a point that's within the separation in exact arithmetic is close" {
 test "no other point is within a separation of 0" {
   limit = each(6e-323, 1.0, F64.max_value())
   center = each(5e-324, -limit, limit)
-  expect stretch_around(center, Side.whole(-limit, limit), 0.0) == (center, center)
+  expect Side.whole(-limit, limit).stretch_around(center, 0.0) == (center, center)
 }

@@ -5,6 +5,9 @@
 
 import ./scale { Scale }
 
+// Lengthens a reach by more than rounding can have taken from it. A reach of 0 stays 0.
+const margin = 1.0 + 4.0 * F64.epsilon()
+
 // A side includes its low edge. Its high edge belongs to the next side, unless there isn't one.
 pub type Side {
   pub readonly low: F64,
@@ -27,21 +30,31 @@ pub fn Side.whole(low: F64, high: F64, scale: Scale = :plain) -> Side {
   claim every x: F64 { result.has(x) == (low <= x <= high) }
 
   half = match scale {
-    :plain => high / 2.0 - low / 2.0  // The whole width of a huge range would overflow.
+    :plain => half_between(low, high)
     :log => scale.length(low, high) / 2.0
   }
 
   Side { low, center: scale.moved(low, half), high, includes_high: true, scale, depth: 0 }
 }
 
-// Only a width on the plain scale can overflow.
+// Half of a length on the plain scale, where the whole of it may overflow.
+fn half_between(from: F64, to: F64) -> F64 { to / 2.0 - from / 2.0 }
+
 fn Side.width(self) -> F64 { @scale.length(@low, @high) }
+
+// What a side's lengths are worked out from. A plain side whose width overflows needs halves.
+type Measure = ratios | differences | halves
+
+fn Side.measure(self) -> Measure {
+  if @scale is :log { :ratios } else if @width().is_finite() { :differences } else { :halves }
+}
 
 // Returns how far it is up from one number to another, as a fraction of a side that has some width.
 pub fn Side.fraction_between(self, from: F64, to: F64) -> F64 {
-  width = @width()
-  if width.is_finite() { return @scale.length(from, to) / width }
-  (to / 2.0 - from / 2.0) / (@high / 2.0 - @low / 2.0)
+  match @measure() {
+    :ratios | :differences => @scale.length(from, to) / @width()
+    :halves => half_between(from, to) / half_between(@low, @high)
+  }
 }
 
 // Moves a number up by a fraction of the side's width, stopping at its ends.
@@ -49,17 +62,18 @@ pub fn Side.shifted(self, x: F64, fraction: F64) -> F64 {
   require x.is_finite(), fraction.abs() <= 1.0
   claim @low <= result <= @high
 
-  if @scale is :log {
-    moved = @shifted_by_ratio(x, fraction)
-    if moved.is_nan() { panic("a number on a log side is above zero") }
-    return moved
+  match @measure() {
+    :ratios => {
+      moved = @shifted_by_ratio(x, fraction)
+      if moved.is_nan() { panic("a number on a log side is above zero") }
+      moved
+    }
+    :differences => (x + fraction * @width()).clamp(@low, @high)
+    :halves => {
+      half = half_between(fraction * @low, fraction * @high)
+      (2.0 * (x / 2.0 + half)).clamp(@low, @high)
+    }
   }
-
-  width = @width()
-  if width.is_finite() { return (x + fraction * width).clamp(@low, @high) }
-
-  half = fraction * @high / 2.0 - fraction * @low / 2.0
-  (2.0 * (x / 2.0 + half)).clamp(@low, @high)
 }
 
 // What `shifted` does on a log side. This can't panic, so a spec function can call it.
@@ -79,6 +93,32 @@ pub fn Side.nudged(self, x: F64, fraction: F64) -> F64 {
   moved = @shifted(x, fraction)
   if moved != x { return moved }
   x.nextafter(if fraction > 0.0 { @high } else { @low })
+}
+
+// Returns the ends of the stretch that's within a fraction of the side's width from a center. On
+// the plain scale that isn't just two shifts, since rounding mustn't shorten it.
+pub fn Side.stretch_around(self, center: F64, fraction: F64) -> (F64, F64) {
+  match @measure() {
+    :ratios => (@shifted_by_ratio(center, -fraction), @shifted_by_ratio(center, fraction))
+    :differences => widened(center, fraction * @width())
+    :halves => {
+      half_reach = fraction * half_between(@low, @high)
+      if (2.0 * half_reach).is_finite() { return widened(center, 2.0 * half_reach) }
+
+      // A reach that overflows may still end inside the side.
+      (low, high) = widened(center / 2.0, half_reach)
+      (2.0 * low, 2.0 * high)
+    }
+  }
+}
+
+// The sums need no margin of their own, since rounding never takes one past a float.
+fn widened(center: F64, reach: F64) -> (F64, F64) {
+  claim if center.is_finite() and reach.is_finite() and reach >= 0.0 {
+    result.0 <= center - reach and center + reach <= result.1
+  }
+
+  (center - margin * reach, center + margin * reach)
 }
 
 // Cuts the side in three. Returns none if too few floats are left in it for two new centers.
