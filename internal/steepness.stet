@@ -1,4 +1,5 @@
-// What follows from a limit on how steep the function is (a Lipschitz constant).
+// What follows from a limit on how steep the function is (a Lipschitz constant). A tile's floor is
+// the least that the function could be in it.
 
 import ./distance {
   between_points, distance_between, equal_points_are_as_far, hypot_keeps_order, rounded_up,
@@ -8,9 +9,9 @@ import ./ledger { Ledger, centers_are_entered }
 import ./outcomes { Outcomes }
 import ./tiling { Tile, Tiling, has_no_gap }
 
-// How far the function's own rounding may throw a value off, as a fraction of the numbers involved.
-// Without it, two points that are a few floats apart would disprove a limit that's exactly right.
-const noise = 1e-12
+// The allowance for the function's own rounding, as a fraction of the numbers involved. Without it,
+// two points that are a few floats apart would disprove a limit that's exactly right.
+const rounding_share = 1e-12
 
 pub type Steepness = F64 where it >= 0.0
 
@@ -30,7 +31,7 @@ pub fn check(ledger: Ledger, limit: Steepness) fails TooSteep {
 
   best = reading(ledger, ledger.outcomes.best_index else return)
   tiling = ledger.division.tiling
-  noises = noise_by_axis(ledger, limit)
+  allowances = allowance_by_axis(ledger, limit)
   for id, outcome in ledger.outcomes.all {
     if outcome is not :value(_) { continue }
 
@@ -38,10 +39,10 @@ pub fn check(ledger: Ledger, limit: Steepness) fails TooSteep {
     if ledger.tile_id_of(id) is some(tile_id)
         and tiling.parent(tile_id) is some(parent)
         and ledger.division.tile_outcomes.value(parent) is some(value) {
-      compare(here, Reading { point: tiling.tiles[parent].center(), value }, noises, limit)
+      compare(here, Reading { point: tiling.tiles[parent].center(), value }, allowances, limit)
     }
 
-    compare(here, best, noises, limit)
+    compare(here, best, allowances, limit)
   }
 }
 
@@ -51,20 +52,20 @@ fn reading(ledger: Ledger, id: Size) -> Reading {
   Reading { point: ledger.point(id), value: ledger.value(id) }
 }
 
-fn compare(from: Reading, to: Reading, noises: [F64], limit: Steepness) fails TooSteep {
+fn compare(from: Reading, to: Reading, allowances: [F64], limit: Steepness) fails TooSteep {
   (rise, run) = ((from.value - to.value).abs(), between_points(from.point, to.point))
-  position_noise = noise_between(from.point, to.point, noises)
-  if rise > limit * (run + position_noise) + noise_in(from.value, to.value) {
+  extra_distance = allowance_between(from.point, to.point, allowances)
+  if rise > limit * (run + extra_distance) + allowance_for(from.value, to.value) {
     fail TooSteep { slope: rise / run, from: from.point, to: to.point }
   }
 }
 
 // How far rounding may throw off the distance between two points. A parameter in which they agree
 // is rounded alike for both, and a large one would excuse any slope.
-fn noise_between(a: [F64], b: [F64], noises: [F64]) -> F64 {
+fn allowance_between(a: [F64], b: [F64], allowances: [F64]) -> F64 {
   var total = 0.0
-  for axis, least in noises {
-    if a[axis] != b[axis] { total += max(least, noise_in(a[axis], b[axis])) }
+  for axis, least in allowances {
+    if a[axis] != b[axis] { total += max(least, allowance_for(a[axis], b[axis])) }
   }
 
   total
@@ -73,20 +74,22 @@ fn noise_between(a: [F64], b: [F64], noises: [F64]) -> F64 {
 // How far rounding may throw off each parameter even where it's small, since the function may add
 // it to something as large as its bounds. A log parameter's upper bound would excuse any slope in
 // its lowest decades, so it excuses no more than the rounding in the largest value.
-fn noise_by_axis(ledger: Ledger, limit: Steepness) -> List<F64> {
+fn allowance_by_axis(ledger: Ledger, limit: Steepness) -> List<F64> {
   var largest = 0.0
   for outcome in ledger.outcomes.all {
     if outcome is :value(value) { largest = max(largest, value.abs()) }
   }
 
   ledger.range().sides.map(whole => match whole.scale {
-    :plain => noise_in(whole.low, whole.high)
-    :log => noise_in(whole.low, whole.high).min_ignoring_nan(noise * largest / limit)
+    :plain => allowance_for(whole.low, whole.high)
+    :log => allowance_for(whole.low, whole.high).min_ignoring_nan(rounding_share * largest / limit)
   })
 }
 
 // Floats get no closer together below the smallest normal one, so rounding gets no smaller.
-fn noise_in(a: F64, b: F64) -> F64 { noise * max(max(a.abs(), b.abs()), F64.smallest_normal()) }
+fn allowance_for(a: F64, b: F64) -> F64 {
+  rounding_share * max(max(a.abs(), b.abs()), F64.smallest_normal())
+}
 
 // Returns the least that the function could be in the range, or none if no value is known.
 pub fn lower_bound(ledger: Ledger, limit: Steepness) -> F64? {
