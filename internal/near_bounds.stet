@@ -17,7 +17,11 @@ pub fn near_axes(frame: Frame, point: [F64]) -> List<Size> {
 
 // Whether a point is near a bound in a parameter in which the origin isn't.
 pub fn has_come_near(frame: Frame, point: [F64]) -> Bool {
-  near_axes(frame, point).any(axis => not near_axes(frame, frame.origin).has(axis))
+  frame.axes.any(axis => {
+    side = frame.range.sides[axis]
+    is_near(side, point[axis], frame.tolerance)
+      and not is_near(side, frame.origin[axis], frame.tolerance)
+  })
 }
 
 // Returns the origin, with one parameter moved onto its nearer bound.
