@@ -309,5 +309,6 @@ descent's step isn't a NaN. Everything below is tested too, and isn't proved.
 ### The lower bound
 - The bound closes in on the minimum of functions for which that's known, and also holds in exact
   arithmetic. std's `hypot` keeps the order that the proof assumes.
-- `lower_bound` accepts a limit that's right, and refuses one that the points it compares disprove,
-  however large the parameters in which two points agree, or a log parameter's upper bound.
+- `lower_bound` accepts a limit that's right, and refuses one that the points it compares disprove
+  by more than rounding. That holds however large the parameters in which two points agree are, and
+  however large a log parameter's upper bound is.

@@ -70,6 +70,7 @@ pub fn Side.shifted(self, x: F64, fraction: F64) -> F64 {
     }
     :differences => (x + fraction * @width()).clamp(@low, @high)
     :halves => {
+      // This rounds differently from a fraction of half the width, which `stretch_around` uses.
       half = half_between(fraction * @low, fraction * @high)
       (2.0 * (x / 2.0 + half)).clamp(@low, @high)
     }

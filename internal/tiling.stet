@@ -248,7 +248,7 @@ pub fn Tiling.lengths_at(self, point: [F64], is_known: fn(Size) -> Bool) -> List
   while @histories[tile_id].cuts.get(at) is some(cut)
       and is_known(cut.lower_id)
       and is_known(cut.lower_id + 1) {
-    lengths[cut.axis] /= 3.0
+    lengths[cut.axis] /= 3.0  // A power of three, as above, would round differently.
     x = point[cut.axis]
     if cut.low <= x < cut.high {
       at += 1
